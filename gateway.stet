@@ -5,11 +5,18 @@ pub module
 must be proved
 
 import ./src/format
+import ./src/frame
 import ./src/scale
-
-pub type Denominator = scale.Denominator
 
 pub type Value = format.Value
 pub type Width = format.Width
 pub type Format = format.Format
+
+pub type Denominator = scale.Denominator
 pub type Scale = scale.Scale
+
+pub type Bus = frame.Bus
+pub type FrameId = frame.FrameId
+pub type Field = frame.Field
+pub type Frame = frame.Frame
+pub type WrongSize = frame.WrongSize

@@ -44,3 +44,31 @@ pub fn Format.saturate(self, number: i128) -> Value {
 
   number.clamp(@lowest(), @highest())
 }
+
+// Returns the value that the low `width` bits of a word stand for.
+pub fn Format.from_bits(self, word: u64) -> Value {
+  claim @holds(result)
+  claim every k in 0..@width { has_bit(u64.wrap(result), k) == has_bit(word, k) }
+
+  unused = 64 - @width
+  if @is_signed { Int.wrap(word <<% unused) >> unused } else { (word <<% unused) >> unused }
+}
+
+// No two values of a format have the same bits.
+pub proof fn bits_decide_value(format: Format, a: Value, b: Value) {
+  require format.holds(a), format.holds(b)
+  require every k in 0..format.width { has_bit(u64.wrap(a), k) == has_bit(u64.wrap(b), k) }
+  claim a == b
+
+  same_low_bits(u64.wrap(a), u64.wrap(b), format.width)
+  prove format.from_bits(u64.wrap(a)) == a
+  prove format.from_bits(u64.wrap(b)) == b
+}
+
+proof fn same_low_bits(a: u64, b: u64, width: Width) {
+  require every k in 0..64 {
+    if k < width { has_bit(a, k) == has_bit(b, k) }
+  }
+
+  claim a <<% (64 - width) == b <<% (64 - width) by bits
+}
