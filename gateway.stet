@@ -6,6 +6,8 @@ must be proved
 
 import ./src/format
 import ./src/frame
+import ./src/problems
+import ./src/route
 import ./src/scale
 
 pub type Value = format.Value
@@ -20,3 +22,10 @@ pub type FrameId = frame.FrameId
 pub type Field = frame.Field
 pub type Frame = frame.Frame
 pub type WrongSize = frame.WrongSize
+
+pub type Place = route.Place
+pub type Route = route.Route
+
+pub type Side = problems.Side
+pub type RowField = problems.RowField
+pub type Problem = problems.Problem

@@ -1,0 +1,96 @@
+// Finds the fields of a table that overlap or point outside their frame.
+
+must not panic
+
+import ./route { Place, Route }
+
+pub type Side = source | target
+
+// One of a row's two fields.
+pub data RowField { line: Size, side: Side, place: Place }
+
+RowField is Shown {
+  fn text(self) -> Text {
+    field = @place.field
+    "line {@line}'s {@side.name} ({@place.frame}, bits {field.start} to {field.end() - 1})"
+  }
+}
+
+pub type Problem = outside(RowField) | overlap(RowField, RowField)
+
+Problem is Shown {
+  fn text(self) -> Text {
+    match self {
+      :outside(field) => {
+        "{field} is outside its frame of {8 * field.place.frame.bus.payload_size} bits"
+      }
+      :overlap(field, other) => "{field} overlaps {other}"
+    }
+  }
+}
+
+pub spec fn overlap(a: Place, b: Place) -> Bool {
+  a.frame == b.frame and max(a.field.start, b.field.start) < min(a.field.end(), b.field.end())
+}
+
+// Every field is inside its frame, and no two overlap, whether they're sources or targets.
+pub spec fn is_sound(routes: [Route]) -> Bool {
+  (every route in routes {
+    route.source.is_inside_frame() and route.target.is_inside_frame()
+  })
+    and every i, a in routes {
+      every j, b in routes {
+        not overlap(a.source, b.target)
+          and (i == j or (not overlap(a.source, b.source) and not overlap(a.target, b.target)))
+      }
+    }
+}
+
+spec fn are_apart(fields: [RowField]) -> Bool {
+  every i in 0..fields.size {
+    every j in 0..fields.size { i == j or not overlap(fields[i].place, fields[j].place) }
+  }
+}
+
+// Lists the fields that are outside their frames, and then those that overlap.
+pub fn find(routes: [Route]) -> List<Problem> {
+  claim result.is_empty() == is_sound(routes)
+
+  sources = routes.map(route => RowField { line: route.line, side: :source, place: route.source })
+  targets = routes.map(route => RowField { line: route.line, side: :target, place: route.target })
+  fields = sources + targets
+  prove every i, route in routes {
+    fields[i].place == route.source and fields[routes.size + i].place == route.target
+  }
+
+  outside = fields.filter(field => not field.place.is_inside_frame())
+  outside.map(field => Problem.outside(field)) + find_overlaps(fields)
+}
+
+fn position(place: Place) -> (Int, u16, Size) {
+  (Int(place.frame.bus), place.frame.number, place.field.start)
+}
+
+// Goes through each frame's fields from its lowest bit, and compares each with the earlier one that
+// reaches furthest. That names every field that overlaps another, without listing all of the pairs.
+fn find_overlaps(fields: [RowField]) -> List<Problem> {
+  claim result.is_empty() == are_apart(fields)
+
+  in_order = fields.sorted_by(field => position(field.place))
+  prove are_apart(in_order) == are_apart(fields)
+  var problems = List<Problem>(), furthest: RowField? = none
+  for at, field in in_order {
+    invariant problems.is_empty() == are_apart(in_order[..at])
+    invariant if problems.is_empty() { furthest == in_order[..at].last() }
+
+    if furthest is some(earlier) and earlier.place.frame == field.place.frame {
+      reach = earlier.place.field.end()
+      if field.place.field.start < reach { problems.push(:overlap(field, earlier)) }
+      if field.place.field.end() <= reach { continue }
+    }
+
+    furthest = field
+  }
+
+  problems
+}

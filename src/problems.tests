@@ -1,0 +1,94 @@
+import ./format { Format, Width }
+import ./frame { Field, FrameId }
+import ./scale { Scale }
+
+fn place(frame: FrameId, start: Size, width: Width) -> Place {
+  Place { frame, field: Field { start, format: Format.unsigned(width) } }
+}
+
+fn body(start: Size, width: Width) -> Place { place(FrameId.body(1), start, width) }
+fn drive(start: Size, width: Width) -> Place { place(FrameId.drive(1), start, width) }
+
+fn routes_of(rows: [(Place, Place)]) -> List<Route> {
+  List.filled_by(rows.size, i => {
+    Route { line: i + 1, signal: "s", source: rows[i].0, target: rows[i].1, scale: Scale {} }
+  })
+}
+
+fn report(rows: [(Place, Place)]) -> List<Text> {
+  find(routes_of(rows)).map(problem => "{problem}")
+}
+
+test "fields may touch each other and the end of their frame" {
+  expect report([(body(0, 8), drive(192, 64)), (body(8, 56), drive(191, 1))]).is_empty()
+}
+
+test "the same bits of another frame are free" {
+  expect report([
+    (body(0, 8), drive(0, 8)),
+    (place(FrameId.body(2), 0, 8), place(FrameId.drive(2), 0, 8)),
+  ]).is_empty()
+}
+
+test "a field that's one bit too long is outside its frame" {
+  expect report([(body(57, 8), drive(256, 1))]) == [
+    "line 1's source (body:0x1, bits 57 to 64) is outside its frame of 64 bits",
+    "line 1's target (drive:0x1, bits 256 to 256) is outside its frame of 256 bits",
+  ]
+}
+
+test "two targets may not share a bit" {
+  expect report([(body(0, 8), drive(0, 8)), (body(8, 8), drive(7, 8))]) == [
+    "line 2's target (drive:0x1, bits 7 to 14) overlaps line 1's target (drive:0x1, bits 0 to 7)",
+  ]
+}
+
+test "nor may two sources, or a source and a target" {
+  expect report([(body(0, 8), drive(0, 8)), (body(0, 8), drive(8, 8))]).size == 1
+  expect report([(body(0, 8), drive(0, 8)), (drive(8, 8), body(7, 8))]).size == 1
+  expect report([(body(0, 8), body(4, 8))]).size == 1
+}
+
+// There are only two frames, so that fields often meet.
+data Spot { is_body: Bool, start: u8, width: Width }
+
+fn Spot.place(self) -> Place {
+  if @is_body { body(@start, @width) } else { drive(@start, @width) }
+}
+
+fn bits_of(place: Place) -> Set<(FrameId, Int)> {
+  Set.of(List.filled_by(place.field.format.width, k => (place.frame, place.field.start + k)))
+}
+
+test "the report names exactly the fields that are at fault" (rows: [(Spot, Spot)]) {
+  routes = routes_of(rows.map(((source, target)) => (source.place(), target.place())))
+  var fields = List<RowField>()
+  for route in routes {
+    fields.push(RowField { line: route.line, side: :source, place: route.source })
+    fields.push(RowField { line: route.line, side: :target, place: route.target })
+  }
+
+  var outside = Set<RowField>(), overlapping = Set<RowField>(), users = Map<(FrameId, Int), Int>()
+  for problem in find(routes) {
+    match problem {
+      :outside(field) => expect outside.add(field)
+      :overlap(field, other) => {
+        expect field != other and bits_of(field.place).has_any(bits_of(other.place))
+        overlapping.extend([field, other])
+      }
+    }
+  }
+
+  for field in fields {
+    for bit in bits_of(field.place) { users.increment(bit) }
+  }
+
+  expect overlapping
+    == Set.of(fields.filter(field => bits_of(field.place).any(bit => users.get(bit) != 1)))
+  expect outside == Set.of(
+    fields.filter(
+      field => bits_of(field.place)
+        .any(((id, bit)) => bit >= if id.bus is :body { 64 } else { 256 })
+    )
+  )
+}

@@ -1,0 +1,28 @@
+// One row of a routing table, and what it does to a frame.
+
+must not panic
+
+import ./format { Value }
+import ./frame { Field, FrameId }
+import ./scale { Scale }
+
+// A field of one particular frame.
+pub data Place { frame: FrameId, field: Field }
+
+pub fn Place.is_inside_frame(self) -> Bool { @field.fits(@frame.bus) }
+
+// `line` is where the row is in the table's file, counting from 1.
+pub data Route { line: Size, signal: Text, source: Place, target: Place, scale: Scale }
+
+// Returns the target field's value for this value of the source field.
+pub fn Route.translate(self, value: Value) -> Value {
+  @target.field.format.saturate(@scale.apply(value))
+}
+
+// A reading that rises never makes the target fall, as it would if it wrapped, unless the scale is
+// negative. Then it never makes the target rise.
+pub proof fn order_is_kept(route: Route, low: Value, high: Value) {
+  require low <= high
+  claim if route.scale.numerator >= 0 { route.translate(low) <= route.translate(high) }
+  claim if route.scale.numerator <= 0 { route.translate(low) >= route.translate(high) }
+}
