@@ -8,6 +8,7 @@ import ./src/format
 import ./src/frame
 import ./src/problems
 import ./src/route
+import ./src/routing
 import ./src/scale
 
 pub type Value = format.Value
@@ -29,3 +30,6 @@ pub type Route = route.Route
 pub type Side = problems.Side
 pub type RowField = problems.RowField
 pub type Problem = problems.Problem
+
+pub type Table = routing.Table
+pub type Refused = routing.Refused

@@ -3,7 +3,7 @@
 must not panic
 
 import ./format { Value }
-import ./frame { Field, FrameId }
+import ./frame { Field, Frame, FrameId }
 import ./scale { Scale }
 
 // A field of one particular frame.
@@ -17,6 +17,28 @@ pub data Route { line: Size, signal: Text, source: Place, target: Place, scale: 
 // Returns the target field's value for this value of the source field.
 pub fn Route.translate(self, value: Value) -> Value {
   @target.field.format.saturate(@scale.apply(value))
+}
+
+internal fn Route.deliver(self, source: Frame, edit target: Frame) {
+  require @source.field.fits(source.id.bus), @target.field.fits(target.id.bus)
+  claim target.id == old target.id
+  claim @is_delivered(source, target)
+  claim every position: Int {
+    if not @target.field.covers(position) { target.bit(position) == (old target).bit(position) }
+  }
+
+  target.pack(@target.field, @translate(source.unpack(@source.field)))
+}
+
+pub spec fn Route.joins(self, source: FrameId, target: FrameId) -> Bool {
+  @source.frame == source and @target.frame == target
+}
+
+// The target's field holds the translation of what the source's field holds.
+pub spec fn Route.is_delivered(self, source: Frame, target: Frame) -> Bool {
+  @source.field.fits(source.id.bus)
+    and @target.field.fits(target.id.bus)
+    and target.holds(@target.field, @translate(source.unpack(@source.field)))
 }
 
 // A reading that rises never makes the target fall, as it would if it wrapped, unless the scale is

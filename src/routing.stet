@@ -1,0 +1,73 @@
+// A routing table that has passed its checks. There's no way to make one that hasn't.
+
+must not panic
+
+import ./frame { Frame, FrameId }
+import ./problems { Problem, is_sound }
+import ./route { Route }
+
+pub type Table { pub readonly routes: List<Route>, by_source: Map<FrameId, List<Route>> }
+  claim is_sound(@routes)
+  claim every id: FrameId {
+    (@by_source.get(id) else []) == @routes.filter(route => route.source.frame == id)
+  }
+
+pub data Refused { problems: List<Problem> }
+
+Refused is Shown {
+  fn text(self) -> Text {
+    "the routing table is refused:\n" + @problems.map(problem => "  {problem}").join("\n")
+  }
+}
+
+// Refuses all of the routes if any field overlaps another or points outside its frame.
+pub fn Table.new(routes: [Route]) -> Table fails Refused {
+  claim succeeds == is_sound(routes)
+  claim if succeeds { result.routes == routes }
+
+  found = problems.find(routes)
+  if not found.is_empty() { fail Refused { problems: found } }
+  Table { routes, by_source: routes.group_by(route => route.source.frame) }
+}
+
+// Returns the routes that read this frame, in the table's order.
+pub fn Table.routes_from(self, id: FrameId) -> [Route] {
+  claim result == @routes.filter(route => route.source.frame == id)
+
+  @by_source.get(id) else []
+}
+
+// Packs each signal that the table sends from the source frame to the target frame.
+pub fn Table.translate(self, source: Frame, edit target: Frame) {
+  claim target.id == old target.id
+  claim @has_delivered(source, target)
+  claim @keeps_other_bits(source.id, old target, target)
+
+  routes = @routes_from(source.id)
+  for at, route in routes {
+    invariant target.id == old target.id
+    invariant every done in routes[..at] {
+      if done.target.frame == target.id { done.is_delivered(source, target) }
+    }
+
+    invariant @keeps_other_bits(source.id, old target, target)
+
+    if route.target.frame == target.id { route.deliver(source, edit target) }
+  }
+}
+
+// The target holds every signal that the table sends to it from the source.
+pub spec fn Table.has_delivered(self, source: Frame, target: Frame) -> Bool {
+  every route in @routes {
+    if route.joins(source.id, target.id) { route.is_delivered(source, target) }
+  }
+}
+
+// Two versions of a target frame differ only in fields that the table fills from this source.
+pub spec fn Table.keeps_other_bits(self, source: FrameId, before: Frame, after: Frame) -> Bool {
+  every position: Int {
+    after.bit(position) == before.bit(position) or any route in @routes {
+      route.joins(source, after.id) and route.target.field.covers(position)
+    }
+  }
+}
