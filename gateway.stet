@@ -3,6 +3,7 @@
 pub module
 
 must be proved
+must not panic
 
 import ./src/format
 import ./src/frame
@@ -33,3 +34,71 @@ pub type Problem = problems.Problem
 
 pub type Table = routing.Table
 pub type Refused = routing.Refused
+
+// Routes frames by a table. Several source frames may fill one target, so it remembers the latest
+// contents of every frame, whether it was given them or packed them itself.
+pub type Gateway { pub readonly table: Table, frames: Map<FrameId, Frame> }
+  claim every id, frame in @frames { frame.id == id }
+
+pub fn Gateway.new(take table: Table) -> Gateway {
+  claim identical(result.table, old table)
+  claim every id: FrameId { result.latest(id) == Frame.zeros(id) }
+
+  Gateway { table, frames: Map() }
+}
+
+// A frame that it has never seen or packed is all zeros.
+pub fn Gateway.latest(self, id: FrameId) -> Frame {
+  claim result.id == id
+
+  @frames.get(id) else Frame.zeros(id)
+}
+
+// Sets a frame's contents without routing it, as for a target whose spare bits should be ones.
+pub fn Gateway.remember(edit self, frame: Frame) {
+  claim identical(@table, old @table)
+  claim every id: FrameId {
+    @latest(id) == if id == frame.id { frame } else { (old self).latest(id) }
+  }
+
+  @frames[frame.id] = frame
+}
+
+// Returns the frames to send for an incoming one: each target that its signals go to, once, in the
+// order in which the table first names them. There are none if no row reads this frame.
+pub fn Gateway.route(edit self, incoming: Frame) -> List<Frame> {
+  claim identical(@table, old @table)
+  claim result.map(target => target.id) == @table.targets_of(incoming.id)
+  claim every target in result { @has_packed(incoming, target) }
+  claim @keeps_other_bits(old self, incoming)
+
+  @remember(incoming)
+  var outgoing = List<Frame>()
+  ids = @table.targets_of(incoming.id)
+  for at, id in ids {
+    invariant identical(@table, old @table)
+    invariant outgoing.map(target => target.id) == ids[..at]
+    invariant every target in outgoing { @has_packed(incoming, target) }
+    invariant @keeps_other_bits(old self, incoming)
+
+    var target = @latest(id)
+    @table.translate(incoming, edit target)
+    @remember(target)
+    outgoing.push(target)
+  }
+
+  outgoing
+}
+
+// The target holds its signals from the incoming frame, and is what the gateway remembers.
+pub spec fn Gateway.has_packed(self, incoming: Frame, target: Frame) -> Bool {
+  @table.has_delivered(incoming, target) and target == @latest(target.id)
+}
+
+// Apart from the fields that the incoming frame fills, every frame is as it was last seen.
+pub spec fn Gateway.keeps_other_bits(self, before: Gateway, incoming: Frame) -> Bool {
+  every id: FrameId {
+    last_seen = if id == incoming.id { incoming } else { before.latest(id) }
+    @table.keeps_other_bits(incoming.id, last_seen, @latest(id))
+  }
+}

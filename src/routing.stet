@@ -71,3 +71,26 @@ pub spec fn Table.keeps_other_bits(self, source: FrameId, before: Frame, after: 
     }
   }
 }
+
+// Returns each frame that this one's signals go to, in the order in which the table first names
+// them.
+pub fn Table.targets_of(self, source: FrameId) -> List<FrameId> {
+  claim every id: FrameId {
+    result.has(id) == @routes.any(route => route.joins(source, id))
+  }
+
+  claim every i in 0..result.size {
+    every j in 0..i { result[i] != result[j] }
+  }
+
+  var targets = List<FrameId>()
+  routes = @routes_from(source)
+  for at, route in routes {
+    invariant every id in targets { routes.any(other => other.target.frame == id) }
+    invariant every done in routes[..at] { targets.has(done.target.frame) }
+
+    targets.push_unique(route.target.frame)
+  }
+
+  targets
+}

@@ -1,0 +1,142 @@
+const engine = FrameId.drive(0x101)
+const brakes = FrameId.drive(0x102)
+const dash = FrameId.body(0x20)
+const lamps = FrameId.body(0x21)
+
+// Copies a byte from one frame to another.
+fn byte_route(source: FrameId, source_byte: Size, target: FrameId, target_byte: Size) -> Route {
+  Route {
+    line: 1,
+    signal: "s",
+    source: Place {
+      frame: source,
+      field: Field { start: 8 * source_byte, format: Format.unsigned(8) },
+    },
+    target: Place {
+      frame: target,
+      field: Field { start: 8 * target_byte, format: Format.unsigned(8) },
+    },
+    scale: Scale {},
+  }
+}
+
+fn filled(id: FrameId, byte: u8) -> Frame { Frame.new(id, List.filled(id.bus.payload_size, byte)) }
+
+fn shown(frames: [Frame]) -> List<Text> { frames.map(frame => "{frame}") }
+
+test "each target is sent once, in the table's order" {
+  var bridge = Gateway.new(Table.new([
+    byte_route(engine, 0, lamps, 0),
+    byte_route(engine, 1, dash, 0),
+    byte_route(engine, 2, lamps, 7),
+  ]))
+
+  expect shown(bridge.route(filled(engine, 0x11)))
+    == ["body:0x21 1100000000000011", "body:0x20 1100000000000000"]
+  expect bridge.route(filled(brakes, 0x22)).is_empty()
+}
+
+test "a target keeps what other sources put in it" {
+  var bridge =
+    Gateway.new(Table.new([byte_route(engine, 0, dash, 0), byte_route(brakes, 0, dash, 1)]))
+  bridge.remember(filled(dash, 0xff))
+  expect shown(bridge.route(filled(engine, 0x11))) == ["body:0x20 11ffffffffffffff"]
+  expect shown(bridge.route(filled(brakes, 0x22))) == ["body:0x20 1122ffffffffffff"]
+}
+
+test "a frame that's both a source and a target keeps what its sender put in it" {
+  var bridge =
+    Gateway.new(Table.new([byte_route(engine, 0, dash, 0), byte_route(dash, 1, brakes, 0)]))
+  _ = bridge.route(filled(dash, 0x77))
+  expect shown(bridge.route(filled(engine, 0x11))) == ["body:0x20 1177777777777777"]
+}
+
+// The rest of this file is a plain model of SPEC.md, which works on one bit at a time.
+
+type Node = engine_node | brakes_node | dash_node | lamps_node
+
+fn Node.id(self) -> FrameId { [engine, brakes, dash, lamps][Int(self)] }
+
+data Spot { node: Node, start: u8, format: Format }
+
+fn Spot.place(self) -> Place {
+  room = 8 * @node.id().bus.payload_size - @format.width
+  Place { frame: @node.id(), field: Field { start: @start % (room + 1), format: @format } }
+}
+
+data Row { source: Spot, target: Spot, numerator: i32, denominator: Denominator, offset: i32 }
+
+// Keeps the rows whose bits are still free.
+fn sound_routes(rows: [Row]) -> List<Route> {
+  var routes = List<Route>(), used = Set<(FrameId, Int)>()
+  for row in rows {
+    (source, target) = (row.source.place(), row.target.place())
+    wanted = [source, target].flat_map(place => {
+      List.filled_by(place.field.format.width, k => (place.frame, place.field.start + k))
+    })
+
+    if Set.of(wanted).size < wanted.size or used.has_any(Set.of(wanted)) { continue }
+    used.extend(wanted)
+    scale = Scale { numerator: row.numerator, denominator: row.denominator, offset: row.offset }
+    routes.push(Route { line: routes.size + 1, signal: "s", source, target, scale })
+  }
+
+  routes
+}
+
+fn weight(format: Format, k: Int) -> i128 {
+  size = i128(u64(1) << k)
+  if format.is_signed and k == format.width - 1 { -size } else { size }
+}
+
+fn plain_read(payload: [u8], field: Field) -> i128 {
+  var value = i128(0)
+  for k in 0..field.format.width {
+    at = field.start + k
+    if (payload[at / 8] >> (at % 8)) & 1 == 1 { value += weight(field.format, k) }
+  }
+
+  value
+}
+
+fn plain_write(edit payload: List<u8>, field: Field, number: i128) {
+  var lowest = i128(0), highest = i128(0)
+  for k in 0..field.format.width {
+    lowest += min(weight(field.format, k), 0)
+    highest += max(weight(field.format, k), 0)
+  }
+
+  var rest = min(max(number, lowest), highest)
+  for k in 0..field.format.width {
+    at = field.start + k
+    payload[at / 8] &= ~(u8(1) << (at % 8))
+    payload[at / 8] |= u8(rest.floor_mod(2)) << (at % 8)
+    rest = rest.floor_div(2)
+  }
+}
+
+test "it routes as the plain model does" (rows: [Row], traffic: [(Node, [u8; 32])]) {
+  routes = sound_routes(rows)
+  var bridge = Gateway.new(Table.new(routes)), payloads = Map<FrameId, List<u8>>()
+  for (node, bytes) in traffic {
+    payload = bytes[..node.id().bus.payload_size]
+    payloads[node.id()] = copy payload
+    var targets = List<FrameId>()
+    for route in routes {
+      if route.source.frame != node.id() { continue }
+      scale = route.scale
+      top = plain_read(payload, route.source.field) * scale.numerator
+        + scale.offset * scale.denominator
+      rounded =
+        top.div_round(scale.denominator, :half_even) else panic("the denominator is positive")
+      id = route.target.frame
+      edit target = payloads.get_or_insert(id, List.filled(id.bus.payload_size, u8(0)))
+      plain_write(edit target, route.target.field, rounded)
+      targets.push_unique(id)
+    }
+
+    sent = bridge.route(Frame.new(node.id(), payload))
+    expect sent.map(frame => frame.id) == targets
+    for frame in sent { expect payloads.get(frame.id) == frame.payload() }
+  }
+}
