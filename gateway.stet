@@ -10,6 +10,7 @@ import ./src/frame
 import ./src/problems
 import ./src/route
 import ./src/routing
+import ./src/rows
 import ./src/scale
 
 pub type Value = format.Value
@@ -28,6 +29,8 @@ pub type WrongSize = frame.WrongSize
 pub type Place = route.Place
 pub type Route = route.Route
 
+pub type Expected = rows.Expected
+pub type Malformed = rows.Malformed
 pub type Side = problems.Side
 pub type RowField = problems.RowField
 pub type Problem = problems.Problem

@@ -1,8 +1,9 @@
-// Finds the fields of a table that overlap or point outside their frame.
+// What can be wrong with a table, and a search for the fields that overlap or leave their frame.
 
 must not panic
 
 import ./route { Place, Route }
+import ./rows { Malformed }
 
 pub type Side = source | target
 
@@ -16,11 +17,12 @@ RowField is Shown {
   }
 }
 
-pub type Problem = outside(RowField) | overlap(RowField, RowField)
+pub type Problem = malformed(Malformed) | outside(RowField) | overlap(RowField, RowField)
 
 Problem is Shown {
   fn text(self) -> Text {
     match self {
+      :malformed(mistake) => "{mistake}"
       :outside(field) => {
         "{field} is outside its frame of {8 * field.place.frame.bus.payload_size} bits"
       }

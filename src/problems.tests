@@ -71,6 +71,7 @@ test "the report names exactly the fields that are at fault" (rows: [(Spot, Spot
   var outside = Set<RowField>(), overlapping = Set<RowField>(), users = Map<(FrameId, Int), Int>()
   for problem in find(routes) {
     match problem {
+      :malformed(_) => panic("these rows were never text")
       :outside(field) => expect outside.add(field)
       :overlap(field, other) => {
         expect field != other and bits_of(field.place).has_any(bits_of(other.place))

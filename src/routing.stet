@@ -5,6 +5,7 @@ must not panic
 import ./frame { Frame, FrameId }
 import ./problems { Problem, is_sound }
 import ./route { Route }
+import ./rows
 
 pub type Table { pub readonly routes: List<Route>, by_source: Map<FrameId, List<Route>> }
   claim is_sound(@routes)
@@ -28,6 +29,16 @@ pub fn Table.new(routes: [Route]) -> Table fails Refused {
   found = problems.find(routes)
   if not found.is_empty() { fail Refused { problems: found } }
   Table { routes, by_source: routes.group_by(route => route.source.frame) }
+}
+
+// Reads a table's text. A refusal lists the lines that can't be read, and then the problems of the
+// other rows, so that they can all be mended at once.
+pub fn Table.parse(text: Str) -> Table fails Refused {
+  (routes, mistakes) = rows.parse(text)
+  if mistakes.is_empty() { return Table.new(routes) }
+  fail Refused {
+    problems: mistakes.map(mistake => Problem.malformed(mistake)) + problems.find(routes),
+  }
 }
 
 // Returns the routes that read this frame, in the table's order.

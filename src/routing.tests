@@ -38,3 +38,36 @@ test "one bad row refuses the whole table" {
     problems: [:outside(_)],
   }
 }
+
+test "a line that can't be read refuses the rows that can" {
+  expect Table.parse("a drive:1 0 u8 -> body:1 0 u8 1 0").routes.size == 1
+  expect Table.parse("a drive:1 0 u8 -> body:1 0 u8 1 0\nb") fails Refused {
+    problems: [:malformed(_)],
+  }
+}
+
+test "a refusal lists every kind of problem at once" {
+  text = """
+    a drive:1 0 u8 -> body:1 0 u8 1 0
+    b drive:1 8 u8 -> body:1 4 u8 1 0
+    c drive:1 16 u8 -> body:1 60 u8 1 0
+    d drive:1 24 u8 -> body:1 16 u65 1 0
+    """
+
+  _ = Table.parse(text) catch refused {
+    expect "{refused}".lines() == [
+      "the routing table is refused:",
+      `  line 4 has "u65" in place of a type from u1 to u64, or from i1 to i64`,
+      "  line 3's target (body:0x1, bits 60 to 67) is outside its frame of 64 bits",
+      "  line 2's target (body:0x1, bits 4 to 11) overlaps line 1's target (body:0x1, bits 0 to 7)",
+    ]
+
+    return
+  }
+
+  panic("the table was accepted")
+}
+
+test "a table with no rows routes nothing" {
+  expect Table.parse(each("", "# nothing yet\n")).targets_of(engine).is_empty()
+}

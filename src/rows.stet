@@ -1,0 +1,102 @@
+// Reads the text of a routing table, which has a row on each line. A # starts a comment.
+//
+//   # signal  source       bit  type      target     bit  type  scale  offset
+//   coolant   drive:0x101  16   u12   ->  body:0x20  8    i8    1/10   -40
+
+must not panic
+
+import ./format { Format, Value, Width }
+import ./frame { Bus, Field, FrameId }
+import ./route { Place, Route }
+import ./scale { Denominator, Scale }
+
+// What couldn't be read, which is either a whole row or one of its words.
+pub table Expected | description: Str {
+  row              | "a row of the form SIGNAL FRAME BIT TYPE -> FRAME BIT TYPE SCALE OFFSET"
+  frame            | "a frame from body:0 to body:0xffff, or from drive:0 to drive:0xffff"
+  bit              | "a bit's position, counting from 0"
+  format           | "a type from u1 to u64, or from i1 to i64"
+  scale            | "a scale such as 3 or -5/9, of signed 64-bit integers and with no 0 after the /"
+  offset           | "a whole offset that fits in 64 bits"
+}
+
+pub data Malformed { line: Size, expected: Expected, found: Text }
+
+Malformed is Shown {
+  fn text(self) -> Text {
+    "line {@line} has \"{@found}\" in place of {@expected.description}"
+  }
+}
+
+// Returns the rows that could be read, and the first mistake in each of the others.
+pub fn parse(text: Str) -> (List<Route>, List<Malformed>) {
+  // A lone CR ends a line too, or a comment in such a file would hide every row after it.
+  plain = text.trim_prefix("\u{feff}").replace("\r\n", "\n").replace("\r", "\n")
+  var routes = List<Route>(), mistakes = List<Malformed>()
+  for index, line in plain.lines() {
+    row = line.cut('#').0.trim()
+    if row.is_empty() { continue }
+    route = parse_row(row, index + 1) catch mistake {
+      mistakes.push(mistake)
+      continue
+    }
+
+    routes.push(route)
+  }
+
+  (routes, mistakes)
+}
+
+fn parse_row(row: Str, line: Size) -> Route fails Malformed {
+  words = row.words().list()
+  if words.size != 10 or words[4] != "->" { fail Malformed { line, expected: :row, found: row } }
+  source = parse_place(words[1], words[2], words[3], line)
+  target = parse_place(words[5], words[6], words[7], line)
+  (numerator, denominator) = parse_ratio(words[8])
+    else fail Malformed { line, expected: :scale, found: words[8] }
+  offset = parse_offset(words[9]) else fail Malformed { line, expected: :offset, found: words[9] }
+  Route { line, signal: words[0], source, target, scale: Scale { numerator, denominator, offset } }
+}
+
+fn parse_place(frame_word: Str, bit_word: Str, format_word: Str, line: Size) -> Place
+    fails Malformed {
+  id = parse_frame(frame_word) else fail Malformed { line, expected: :frame, found: frame_word }
+  start = parse_bit(bit_word) else fail Malformed { line, expected: :bit, found: bit_word }
+  kind = parse_format(format_word)
+    else fail Malformed { line, expected: :format, found: format_word }
+  Place { frame: id, field: Field { start, format: kind } }
+}
+
+fn parse_frame(word: Str) -> FrameId? {
+  (name, rest) = word.cut(':')
+  digits = try rest
+  number = if digits.strip_prefix("0x") is some(hex) {
+    hex.parse_digits(16)
+  } else {
+    digits.parse_digits(10)
+  }
+
+  FrameId { bus: try Bus.from_name(name), number: try u16.of(try number) }
+}
+
+fn parse_bit(word: Str) -> Size? { Size.of(try word.parse_digits(10)) }
+
+fn parse_format(word: Str) -> Format? {
+  digits = try (word.strip_prefix("u") else word.strip_prefix("i"))
+  Format { width: try Width.of(try digits.parse_digits(10)), is_signed: word.starts_with("i") }
+}
+
+// A minus sign on the denominator is moved to the numerator.
+fn parse_ratio(word: Str) -> (Int, Denominator)? {
+  (top, bottom) = word.cut('/')
+  numerator = i128(try top.to_int())
+  denominator = i128(try (bottom else "1").to_int())
+  (
+    try Int.of(if denominator < 0 { -numerator } else { numerator }),
+    try Denominator.of(denominator.abs()),
+  )
+}
+
+fn parse_offset(word: Str) -> Value? {
+  Value.of(i128.parse(word) catch _ { return none })
+}

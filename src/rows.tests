@@ -1,0 +1,86 @@
+const coolant = "coolant drive:0x101 16 u12 -> body:32 8 i8 1/10 -40"
+
+fn only_route(text: Str) -> Route {
+  (routes, mistakes) = parse(text)
+  expect mistakes.is_empty() and routes.size == 1
+  routes[0]
+}
+
+// Returns the coolant row with one of its words replaced.
+fn row_with(at: Size, word: Str) -> Text {
+  var words = coolant.words().list()
+  words[at] = word
+  words.join(" ")
+}
+
+test "a row, worked by hand" {
+  expect only_route(coolant) == Route {
+    line: 1,
+    signal: "coolant",
+    source: Place {
+      frame: FrameId.drive(257),
+      field: Field { start: 16, format: Format.unsigned(12) },
+    },
+    target: Place { frame: FrameId.body(32), field: Field { start: 8, format: Format.signed(8) } },
+    scale: Scale { numerator: 1, denominator: 10, offset: -40 },
+  }
+}
+
+test "comments and blank lines are skipped but counted, however lines end" {
+  (mark, end) = (each("", "\u{feff}"), each("\n", "\r\n", "\r"))
+  expect only_route("{mark}# heading{end} \t{end}\t{coolant} # in °C{end}#{coolant}").line == 3
+}
+
+test "the ways to write a scale" {
+  expect only_route(row_with(8, "3")).scale == Scale { numerator: 3, offset: -40 }
+  expect only_route(row_with(8, each("-5/9", "5/-9"))).scale
+    == Scale { numerator: -5, denominator: 9, offset: -40 }
+  expect only_route(row_with(8, "-5/-9")).scale
+    == Scale { numerator: 5, denominator: 9, offset: -40 }
+}
+
+fn expect_refused(at: Size, word: Str, expected: Expected) {
+  (routes, mistakes) = parse(row_with(at, word))
+  expect routes.is_empty() and mistakes == [Malformed { line: 1, expected, found: word }]
+}
+
+test "a bad frame" {
+  expect_refused(
+    each(1, 5),
+    each("body", "body:", "can:1", "body:0x", "body:-1", "body:0x10000", "body:1f"),
+    :frame,
+  )
+}
+
+test "a bad bit" {
+  expect_refused(each(2, 6), each("-1", "1.5", "99999999999999999999"), :bit)
+}
+
+test "a bad type" {
+  expect_refused(each(3, 7), each("u0", "i65", "8", "u", "f32", "u+8"), :format)
+}
+
+test "a bad scale" {
+  expect_refused(
+    8,
+    each("1/0", "0.1", "1/", "/2", "1/2/3", "9223372036854775808", "-9223372036854775808/-1"),
+    :scale,
+  )
+}
+
+test "a bad offset" {
+  expect_refused(9, each("0.5", "1/2", "18446744073709551616", "-9223372036854775809"), :offset)
+}
+
+test "a row with a word too few or too many, or without its arrow" {
+  row = each(row_with(0, ""), row_with(9, ""), row_with(9, "0 0"), row_with(4, "<-"))
+  expect parse(row).1 == [Malformed { line: 1, expected: :row, found: row.trim() }]
+}
+
+fn written(place: Place) -> Text { "{place.frame} {place.field.start} {place.field.format}" }
+
+test "any row that's written is read back" (source: Place, target: Place, scale: Scale) {
+  row =
+    "s {written(source)} -> {written(target)} {scale.numerator}/{scale.denominator} {scale.offset}"
+  expect only_route(row) == Route { line: 1, signal: "s", source, target, scale }
+}
