@@ -5,6 +5,8 @@ pub module
 must be proved
 must not panic
 
+import grants
+import io
 import ./src/format
 import ./src/frame
 import ./src/problems
@@ -37,6 +39,16 @@ pub type Problem = problems.Problem
 
 pub type Table = routing.Table
 pub type Refused = routing.Refused
+
+// Reads and checks the table in a file that the host has lent. If the handle is for a folder,
+// `name` says which of its files to read.
+pub fn load(handle: grants.Readable, name: Str = ".") -> Table fails io.Error | Refused
+    uses files.read {
+  claim never uses files except [files.read]
+
+  // Only comments and signals' names can be other than ASCII, so an old encoding changes no route.
+  Table.parse(handle.read(name).utf8_lossy())
+}
 
 // Routes frames by a table. Several source frames may fill one target, so it remembers the latest
 // contents of every frame, whether it was given them or packed them itself.

@@ -1,3 +1,8 @@
+import grants { fake_folder }
+import system { FakeDisk }
+
+with Fs, Disk, FileInfo, FileControl = FakeDisk.new()
+
 const engine = FrameId.drive(0x101)
 const brakes = FrameId.drive(0x102)
 const dash = FrameId.body(0x20)
@@ -49,6 +54,24 @@ test "a frame that's both a source and a target keeps what its sender put in it"
     Gateway.new(Table.new([byte_route(engine, 0, dash, 0), byte_route(dash, 1, brakes, 0)]))
   _ = bridge.route(filled(dash, 0x77))
   expect shown(bridge.route(filled(engine, 0x11))) == ["body:0x20 1177777777777777"]
+}
+
+test "a table is loaded through a read-only handle, whatever its comments' encoding" {
+  folder = fake_folder()
+  folder.save("routes.txt", concat([
+    "coolant drive:0x101 0 u8 -> body:0x20 8 i8 1 -40 # ",
+    [0xb0],
+    "C\n",
+  ]))
+  var bridge = Gateway.new(load(folder.readable, "routes.txt"))
+  expect shown(bridge.route(filled(engine, 39))) == ["body:0x20 00ff000000000000"]
+}
+
+test "a missing file and a bad table are different failures" {
+  folder = fake_folder()
+  expect load(folder.readable, "routes.txt") fails io.Error { reason: :missing, .. }
+  folder.save("routes.txt", "a drive:1 0 u8 -> drive:1 7 u8 1 0")
+  expect load(folder.readable, "routes.txt") fails Refused { problems: [:overlap(_, _)] }
 }
 
 // The rest of this file is a plain model of SPEC.md, which works on one bit at a time.
