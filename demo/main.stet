@@ -1,0 +1,40 @@
+// A small test bench. It loads the table that its argument names, such as demo/routes.txt, and
+// routes a frame from each bus.
+import cli
+import gateway { Field, Format, Frame, FrameId, Gateway }
+import grants
+
+data Options { table: cli.File }
+Options is cli.Cli { table as "TABLE" }
+
+fn main() -> u8 {
+  options = cli.read<Options>("demo") catch e { return cli.report(e) }
+  routing = gateway.load(grants.readable(options.table.path())) catch problem {
+    Console.print("{problem}")
+    return 1
+  }
+
+  var bridge = Gateway.new(routing)
+
+  // The dashboard's frame has ones in the bits that no row fills.
+  bridge.remember(Frame.new(FrameId.body(0x20), [0xff; 8]))
+
+  // 88.5 km/h is a tie, and 135 °C is too hot for the dashboard's field.
+  var engine = Frame.zeros(FrameId.drive(0x101))
+  engine.pack(Field { start: 0, format: Format.unsigned(16) }, 8850)
+  engine.pack(Field { start: 16, format: Format.unsigned(12) }, 1750)
+  route_and_log(edit bridge, engine)
+
+  route_and_log(edit bridge, Frame.new(FrameId.body(0x31), [120, 0, 0, 0, 0, 0, 0, 0]))
+  0
+}
+
+fn route_and_log(edit bridge: Gateway, incoming: Frame) {
+  Console.print("in  {incoming}")
+  for route in bridge.table.routes_from(incoming.id) {
+    value = incoming.unpack(route.source.field)
+    Console.print("    {route.signal}: {value} -> {route.translate(value)}")
+  }
+
+  for outgoing in bridge.route(incoming) { Console.print("out {outgoing}") }
+}

@@ -1,0 +1,41 @@
+import system { FakeDisk, FakeEnv, FakeLog, FakeStdout }
+
+// Returns the exit code and the lines that were printed.
+fn run_with_table(text: Str) -> (Int, List<Text>) {
+  var disk = FakeDisk.new(), stdout = FakeStdout.new()
+  disk.files["routes.txt"] = copy text.bytes
+  env = FakeEnv { arguments: ["routes.txt"] }
+  code = with Fs, Disk, FileInfo, FileControl = edit disk,
+      Console, Stdout = edit stdout,
+      Env = env,
+      Log = FakeLog.new() {
+    main()
+  }
+
+  (code, stdout.out.utf8_lossy().lines().map(line => "{line}"))
+}
+
+const sample: [u8] = embed "routes.txt"
+
+test "the sample table routes a frame each way" {
+  (code, lines) = run_with_table(sample.utf8_lossy())
+  expect code == 0
+  expect lines == [
+    "in  drive:0x101 9222d606" + "00".repeat(28),
+    "    road_speed: 8850 -> 88",
+    "    coolant: 1750 -> 127",
+    "out body:0x20 587fffffffffffff",
+    "in  body:0x31 7800000000000000",
+    "    cruise_speed: 120 -> 12000",
+    "out drive:0x200 0000000000000000ee02" + "00".repeat(22),
+  ]
+}
+
+test "a bad table is reported, and nothing is routed" {
+  (code, lines) = run_with_table("a drive:0x101 0 u8 -> body:0x20 60 u8 1 0")
+  expect code == 1
+  expect lines == [
+    "the routing table is refused:",
+    "  line 1's target (body:0x20, bits 60 to 67) is outside its frame of 64 bits",
+  ]
+}
