@@ -31,15 +31,18 @@ Problem is Shown {
   }
 }
 
+// These two call none of the code's helpers, so that a slip in one can't change the rule as well.
 pub spec fn overlap(a: Place, b: Place) -> Bool {
-  a.frame == b.frame and max(a.field.start, b.field.start) < min(a.field.end(), b.field.end())
+  a.frame == b.frame and (a.field.covers(b.field.start) or b.field.covers(a.field.start))
+}
+
+pub spec fn lies_inside(place: Place) -> Bool {
+  place.field.start + place.field.format.width <= 8 * place.frame.bus.payload_size
 }
 
 // Every field is inside its frame, and no two overlap, whether they're sources or targets.
 pub spec fn is_sound(routes: [Route]) -> Bool {
-  (every route in routes {
-    route.source.is_inside_frame() and route.target.is_inside_frame()
-  })
+  (every route in routes { lies_inside(route.source) and lies_inside(route.target) })
     and every i, a in routes {
       every j, b in routes {
         not overlap(a.source, b.target)

@@ -16,6 +16,8 @@ pub data Route { line: Size, signal: Text, source: Place, target: Place, scale: 
 
 // Returns the target field's value for this value of the source field.
 pub fn Route.translate(self, value: Value) -> Value {
+  claim result == @target.field.format.saturate(@scale.apply(value))
+
   @target.field.format.saturate(@scale.apply(value))
 }
 
