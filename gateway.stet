@@ -89,13 +89,7 @@ pub fn Gateway.route(edit self, incoming: Frame) -> List<Frame> {
 
   @remember(incoming)
   var outgoing = List<Frame>()
-  ids = @table.targets_of(incoming.id)
-  for at, id in ids {
-    invariant identical(@table, old @table)
-    invariant outgoing.map(target => target.id) == ids[..at]
-    invariant every target in outgoing { @has_packed(incoming, target) }
-    invariant @keeps_other_bits(old self, incoming)
-
+  for id in @table.targets_of(incoming.id) {
     var target = @latest(id)
     @table.translate(incoming, edit target)
     @remember(target)

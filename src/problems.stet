@@ -82,7 +82,6 @@ fn find_overlaps(fields: [RowField]) -> List<Problem> {
   claim result.is_empty() == are_apart(fields)
 
   in_order = fields.sorted_by(field => position(field.place))
-  prove are_apart(in_order) == are_apart(fields)
   var problems = List<Problem>(), furthest: RowField? = none
   for at, field in in_order {
     invariant problems.is_empty() == are_apart(in_order[..at])

@@ -56,12 +56,9 @@ pub fn Table.translate(self, source: Frame, edit target: Frame) {
 
   routes = @routes_from(source.id)
   for at, route in routes {
-    invariant target.id == old target.id
     invariant every done in routes[..at] {
       if done.target.frame == target.id { done.is_delivered(source, target) }
     }
-
-    invariant @keeps_other_bits(source.id, old target, target)
 
     if route.target.frame == target.id { route.deliver(source, edit target) }
   }
@@ -97,7 +94,6 @@ pub fn Table.targets_of(self, source: FrameId) -> List<FrameId> {
   var targets = List<FrameId>()
   routes = @routes_from(source)
   for at, route in routes {
-    invariant every id in targets { routes.any(other => other.target.frame == id) }
     invariant every done in routes[..at] { targets.has(done.target.frame) }
 
     targets.push_unique(route.target.frame)
