@@ -12,3 +12,15 @@
 5. No frame is routed with a table whose fields overlap or point outside a frame, and a well-formed table with neither fault is never refused.
 6. Every signal of an incoming frame reaches the field that its row names.
 7. The routing table's file is never changed.
+
+## Other rules
+- A row may route between two frames of one bus, or between two fields of one frame.
+- A frame that the gateway packs is never routed onward. Nothing is lost by that, since no target field can also be a source.
+- An incoming frame replaces all that the gateway remembered of it, including any fields that rows fill.
+- A target is returned every time that one of its sources arrives, even if it hasn't changed. Its fields from sources that haven't arrived yet keep their starting contents.
+- Targets are returned in the order in which the incoming frame's rows first name them. A frame that no row reads returns nothing, and isn't an error.
+- `route` doesn't say that a value saturated. A logger can compare `route.scale.apply(value)` with `route.translate(value)`.
+- A table with no rows is accepted. Signals' names are only labels, and may repeat.
+- A refusal lists the unreadable lines, each with its first mistake, then the fields outside their frames, then the overlaps. Every overlapping field is named, but not every pair.
+- A minus sign on a scale's denominator is moved to its numerator, and the scale is refused if either then doesn't fit.
+- Lines may end in LF, CR LF or CR, and the file may begin with a byte-order mark. Bytes that aren't UTF-8 are accepted in comments and names, and read as U+FFFD.
