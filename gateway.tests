@@ -74,6 +74,55 @@ test "a missing file and a bad table are different failures" {
   expect load(folder.readable, "routes.txt") fails Refused { problems: [:overlap(_, _)] }
 }
 
+const first_row = "first drive:0x101 0 u8 -> body:0x20 0 u8 1 0"
+
+// Two rows with a long comment between them, so that the second is well past the first 64 KiB.
+fn long_table(last_row: Str) -> Text { "{first_row}\n#{"-".repeat(200_000)}\n{last_row}" }
+
+test "the last row of a long file is routed, down to its last digit" {
+  folder = fake_folder()
+  folder.save("routes.txt", long_table("last drive:0x101 8 u8 -> body:0x20 8 u8 1 16"))
+  var bridge = Gateway.new(load(folder.readable, "routes.txt"))
+  expect shown(bridge.route(filled(engine, 0x11))) == ["body:0x20 1121000000000000"]
+}
+
+test "a fault in the last row of a long file refuses it" {
+  folder = fake_folder()
+  folder.save("overlap.txt", long_table("last drive:0x101 8 u8 -> body:0x20 7 u8 1 0"))
+  expect load(folder.readable, "overlap.txt") fails Refused {
+    problems: [:overlap(RowField { line: 3, .. }, RowField { line: 1, .. })],
+  }
+
+  folder.save("outside.txt", long_table("last drive:0x101 8 u8 -> body:0x20 57 u8 1 0"))
+  expect load(folder.readable, "outside.txt") fails Refused {
+    problems: [:outside(RowField { line: 3, .. })],
+  }
+
+  folder.save("malformed.txt", long_table("last"))
+  expect load(folder.readable, "malformed.txt") fails Refused {
+    problems: [:malformed(Malformed { line: 3, .. })],
+  }
+}
+
+test "a file that's over the handle's size limit isn't cut short to fit" {
+  folder = fake_folder()
+  folder.save("routes.txt", long_table(""))
+  limited = folder.with_max_file_size(1000)
+  expect load(limited.readable, "routes.txt") fails io.Error { reason: :too_large, .. }
+}
+
+test "a failing disk gives the whole table or an I/O error, and the file stays as it was" {
+  folder = fake_folder()
+  text = long_table("last drive:0x101 8 u8 -> body:0x20 8 u8 1 16")
+  folder.save("routes.txt", text)
+  simulate(() => {
+    loaded = load(folder.readable, "routes.txt") catch io.Error(_) { return }
+    expect loaded.routes == Table.parse(text).routes
+  })
+
+  expect folder.readable.read_text("routes.txt") == text
+}
+
 // The rest of this file is a plain model of SPEC.md, which works on one bit at a time.
 
 type Node = engine_node | brakes_node | dash_node | lamps_node

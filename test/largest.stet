@@ -1,6 +1,9 @@
-// Loads a table that uses every frame of both buses, routes all of them, and has a table refused in
-// which every row overlaps every other. Work that grew with the square of the rows would never end.
-import gateway { Frame, FrameId, Gateway, Table }
+// Loads a file that uses every frame of both buses, and routes all of them. Then it has two
+// files refused: one whose only overlap is in its last row, and one in which every row overlaps
+// every other. Work that grew with the square of the rows would never end.
+import gateway { Frame, FrameId, Gateway, Problem, Refused, RowField, Table }
+import grants
+import io
 
 const frame_count = 65_536
 
@@ -16,8 +19,21 @@ fn full_table() -> Text {
   text
 }
 
+fn load_from_file(text: Str) -> Table {
+  io.with_temp_folder(folder => {
+    io.save("{folder}/routes.txt", text, durable: false)
+    gateway.load(grants.readable("{folder}/routes.txt"))
+  })
+}
+
+fn problems_in_file(text: Str) -> List<Problem> {
+  _ = load_from_file(text) catch Refused(refused) { return refused.problems }
+  panic("a table with overlapping rows was accepted")
+}
+
 fn main() {
-  var bridge = Gateway.new(Table.parse(full_table()))
+  text = full_table()
+  var bridge = Gateway.new(load_from_file(text))
   for number in 0..frame_count {
     incoming = Frame.new(FrameId.body(u16(number)), (u64(number) << 48).le_bytes())
     sent = bridge.route(incoming)
@@ -27,13 +43,11 @@ fn main() {
     }
   }
 
-  _ = Table.parse("s body:1 0 u8 -> drive:1 0 u8 1 0\n".repeat(200_000)) catch refused {
-    if refused.problems.size != 2 * 199_999 {
-      panic("{refused.problems.size} problems were listed")
-    }
-
-    return
+  late = problems_in_file(text + "s body:0 15 u1 -> drive:0 0 u1 1 0")
+  if late is not [:overlap(RowField { line: 262_145, .. }, RowField { line: 1, .. })] {
+    panic("an overlap in the last row was reported as {late}")
   }
 
-  panic("a table of overlapping rows was accepted")
+  everywhere = problems_in_file("s body:1 0 u8 -> drive:1 0 u8 1 0\n".repeat(200_000))
+  if everywhere.size != 2 * 199_999 { panic("{everywhere.size} problems were listed") }
 }
