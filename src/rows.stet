@@ -7,6 +7,7 @@ must not panic
 
 import ./format { Format, Value, Width }
 import ./frame { Bus, Field, FrameId }
+import ./grammar { spells_format, spells_frame, spells_place, spells_ratio, spells_route }
 import ./route { Place, Route }
 import ./scale { Denominator, Scale }
 
@@ -48,6 +49,14 @@ pub fn parse(text: Str) -> (List<Route>, List<Malformed>) {
 }
 
 fn parse_row(row: Str, line: Size) -> Route fails Malformed {
+  claim if succeeds {
+    result.line == line and spells_route(row.word_list(), result)
+  }
+
+  claim every route: Route {
+    if route.line == line and spells_route(row.word_list(), route) { succeeds and result == route }
+  }
+
   words = row.words().list()
   if words.size != 10 or words[4] != "->" { fail Malformed { line, expected: :row, found: row } }
   source = parse_place(words[1], words[2], words[3], line)
@@ -60,6 +69,11 @@ fn parse_row(row: Str, line: Size) -> Route fails Malformed {
 
 fn parse_place(frame_word: Str, bit_word: Str, format_word: Str, line: Size) -> Place
     fails Malformed {
+  claim if succeeds { spells_place(frame_word, bit_word, format_word, result) }
+  claim every place: Place {
+    if spells_place(frame_word, bit_word, format_word, place) { succeeds and result == place }
+  }
+
   id = parse_frame(frame_word) else fail Malformed { line, expected: :frame, found: frame_word }
   start = parse_bit(bit_word) else fail Malformed { line, expected: :bit, found: bit_word }
   kind = parse_format(format_word)
@@ -68,6 +82,8 @@ fn parse_place(frame_word: Str, bit_word: Str, format_word: Str, line: Size) -> 
 }
 
 fn parse_frame(word: Str) -> FrameId? {
+  claim every id: FrameId { (result == id) == spells_frame(word, id) }
+
   (name, rest) = word.cut(':')
   digits = try rest
   number = if digits.strip_prefix("0x") is some(hex) {
@@ -82,12 +98,20 @@ fn parse_frame(word: Str) -> FrameId? {
 fn parse_bit(word: Str) -> Size? { Size.of(try word.parse_digits(10)) }
 
 fn parse_format(word: Str) -> Format? {
+  claim every format: Format { (result == format) == spells_format(word, format) }
+
   digits = try (word.strip_prefix("u") else word.strip_prefix("i"))
   Format { width: try Width.of(try digits.parse_digits(10)), is_signed: word.starts_with("i") }
 }
 
 // A minus sign on the denominator is moved to the numerator.
 fn parse_ratio(word: Str) -> (Int, Denominator)? {
+  claim every numerator: Int {
+    every denominator: Denominator {
+      (result == (numerator, denominator)) == spells_ratio(word, numerator, denominator)
+    }
+  }
+
   (top, bottom) = word.cut('/')
   numerator = i128(try top.to_int())
   denominator = i128(try (bottom else "1").to_int())
@@ -98,5 +122,9 @@ fn parse_ratio(word: Str) -> (Int, Denominator)? {
 }
 
 fn parse_offset(word: Str) -> Value? {
-  Value.of(i128.parse(word) catch _ { return none })
+  claim every offset: Value { (result == offset) == (parsed_int(word) == offset) }
+
+  // `i128.parse` would read these too, but its claims don't say what it refuses.
+  if word.to_int() is some(offset) { return offset }
+  try word.trim_prefix("+").to_u64()
 }

@@ -39,6 +39,16 @@ test "the ways to write a scale" {
     == Scale { numerator: 5, denominator: 9, offset: -40 }
 }
 
+test "the ends of each number's range" {
+  expect only_route(row_with(1, each("drive:65535", "drive:0xffff", "drive:0xFFFF"))).source.frame
+    == FrameId.drive(0xffff)
+  expect only_route(row_with(8, "-9223372036854775808/9223372036854775807")).scale
+    == Scale { numerator: Int.min_value(), denominator: Int.max_value(), offset: -40 }
+  expect only_route(row_with(9, "-9223372036854775808")).scale.offset == Int.min_value()
+  expect only_route(row_with(9, each("18446744073709551615", "+18446744073709551615"))).scale.offset
+    == u64.max_value()
+}
+
 fn expect_refused(at: Size, word: Str, expected: Expected) {
   (routes, mistakes) = parse(row_with(at, word))
   expect routes.is_empty() and mistakes == [Malformed { line: 1, expected, found: word }]
@@ -70,6 +80,10 @@ test "a bad scale" {
 
 test "a bad offset" {
   expect_refused(9, each("0.5", "1/2", "18446744073709551616", "-9223372036854775809"), :offset)
+}
+
+test "an offset has one sign at most, and some digits" {
+  expect_refused(9, each("+", "-", "++1", "+-1", "-+1"), :offset)
 }
 
 test "a row with a word too few or too many, or without its arrow" {

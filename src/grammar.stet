@@ -1,0 +1,60 @@
+// The routing table's format, as README.md gives it, for use in claims.
+//
+// Each rule says whether some text spells a given value. None of them calls the code in rows.stet,
+// which is proved to read just what they describe.
+
+import ./format { Format, Value }
+import ./frame { FrameId }
+import ./route { Place, Route }
+import ./scale { Scale }
+
+// The words are SIGNAL FRAME BIT TYPE -> FRAME BIT TYPE SCALE OFFSET.
+pub spec fn spells_route(words: [List<u8>], route: Route) -> Bool {
+  words.size == 10
+    and words[0] == route.signal
+    and spells_place(words[1], words[2], words[3], route.source)
+    and words[4] == "->"
+    and spells_place(words[5], words[6], words[7], route.target)
+    and spells_ratio(words[8], route.scale.numerator, route.scale.denominator)
+    and parsed_int(words[9]) == route.scale.offset
+}
+
+pub spec fn spells_place(
+  frame_word: [u8],
+  bit_word: [u8],
+  format_word: [u8],
+  place: Place,
+) -> Bool {
+  spells_frame(frame_word, place.frame)
+    and bit_word.parse_digits(10) == place.field.start
+    and spells_format(format_word, place.field.format)
+}
+
+// As in body:32 or drive:0x101.
+pub spec fn spells_frame(word: [u8], id: FrameId) -> Bool {
+  prefix = match id.bus {
+    :body => "body:"
+    :drive => "drive:"
+  }
+
+  number = word.strip_prefix(prefix) else return false
+  number.parse_digits(10) == id.number
+    or (number.starts_with("0x") and number[2..].parse_digits(16) == id.number)
+}
+
+// As in u12 or i8.
+pub spec fn spells_format(word: [u8], format: Format) -> Bool {
+  word.size > 0
+    and word[0] == (if format.is_signed { 'i' } else { 'u' })
+    and word[1..].parse_digits(10) == format.width
+}
+
+// As in 3, -5/9 or 5/-9, where each number fits in an Int.
+pub spec fn spells_ratio(word: [u8], numerator: Int, denominator: Int) -> Bool {
+  (before, after) = word.cut('/')
+  top = parsed_int(before) else return false
+  bottom = (if after is some(digits) { parsed_int(digits) } else { 1 }) else return false
+  top <= Int.max_value()
+    and ((top == numerator and bottom == denominator)
+      or (top == -numerator and bottom == -denominator))
+}
