@@ -58,3 +58,19 @@ pub spec fn spells_ratio(word: [u8], numerator: Int, denominator: Int) -> Bool {
     and ((top == numerator and bottom == denominator)
       or (top == -numerator and bottom == -denominator))
 }
+
+// The lines of a file, which may begin with a byte-order mark. It may also begin with two, since an
+// editor that doesn't know the first may add its own.
+pub spec fn lines_of(text: [u8]) -> List<List<u8>> { split_lines(unmarked(unmarked(text))) }
+
+pub spec fn unmarked(text: [u8]) -> [u8] { text.strip_prefix("\u{feff}") else text }
+
+// A line ends in CR LF, LF or CR, and the last one needs no ending.
+pub spec fn split_lines(text: [u8]) -> List<List<u8>> {
+  decreases text.size
+
+  if text.size == 0 { return [] }
+  end = text.find_where(byte => byte == '\n' or byte == '\r') else return [text]
+  next = if text[end..].starts_with("\r\n") { end + 2 } else { end + 1 }
+  [text[..end]] + split_lines(text[next..])
+}

@@ -3,11 +3,16 @@
 //   # signal  source       bit  type      target     bit  type  scale  offset
 //   coolant   drive:0x101  16   u12   ->  body:0x20  8    i8    1/10   -40
 
+part proofs/rows
+
 must not panic
 
 import ./format { Format, Value, Width }
 import ./frame { Bus, Field, FrameId }
-import ./grammar { spells_format, spells_frame, spells_place, spells_ratio, spells_route }
+import ./grammar {
+  lines_of, split_lines, unmarked, spells_format, spells_frame, spells_place, spells_ratio,
+  spells_route,
+}
 import ./route { Place, Route }
 import ./scale { Denominator, Scale }
 
@@ -31,8 +36,7 @@ Malformed is Shown {
 
 // Returns the rows that could be read, and the first mistake in each of the others.
 pub fn parse(text: Str) -> (List<Route>, List<Malformed>) {
-  // A lone CR ends a line too, or a comment in such a file would hide every row after it.
-  plain = text.trim_prefix("\u{feff}").replace("\r\n", "\n").replace("\r", "\n")
+  plain = normalize(text)
   var routes = List<Route>(), mistakes = List<Malformed>()
   for index, line in plain.lines() {
     row = line.cut('#').0.trim()
@@ -46,6 +50,18 @@ pub fn parse(text: Str) -> (List<Route>, List<Malformed>) {
   }
 
   (routes, mistakes)
+}
+
+// A lone CR ends a line too, or a comment in such a file would hide every row after it.
+fn normalize(text: Str) -> Text {
+  claim result.lines() == lines_of(text)
+
+  plain = text.trim_prefix("\u{feff}").replace("\r\n", "\n").replace("\r", "\n")
+  prove plain == with_lf_endings(unmarked(text))
+  proof lines_drops_mark(plain)
+  proof same_mark(unmarked(text))
+  proof same_lines(unmarked(unmarked(text)))
+  plain
 }
 
 fn parse_row(row: Str, line: Size) -> Route fails Malformed {

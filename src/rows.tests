@@ -31,6 +31,11 @@ test "comments and blank lines are skipped but counted, however lines end" {
   expect only_route("{mark}# heading{end} \t{end}\t{coolant} # in °C{end}#{coolant}").line == 3
 }
 
+test "one file may mix its line endings, and may have been given a second byte-order mark" {
+  expect only_route("# 1\r# 2\r\r\n# 4\n\r# 6\r\n{coolant}\r").line == 7
+  expect only_route("\u{feff}\u{feff}# heading\n{coolant}").line == 2
+}
+
 test "the ways to write a scale" {
   expect only_route(row_with(8, "3")).scale == Scale { numerator: 3, offset: -40 }
   expect only_route(row_with(8, each("-5/9", "5/-9"))).scale
