@@ -8,6 +8,25 @@ import ./frame { FrameId }
 import ./route { Place, Route }
 import ./scale { Scale }
 
+pub spec fn spells_table(text: [u8], routes: [Route]) -> Bool {
+  spells_routes(lines_of(text), routes)
+}
+
+// The routes are the rows on these lines: one for each, in order, with none left out or made up.
+pub spec fn spells_routes(lines: [List<u8>], routes: [Route]) -> Bool {
+  positions = row_positions(lines)
+  routes.size == positions.size and every k, at in positions {
+    routes[k].line == at + 1 and spells_route(row_on(lines[at]).word_list(), routes[k])
+  }
+}
+
+// The positions of the lines that have more on them than spaces and a comment.
+pub spec fn row_positions(lines: [List<u8>]) -> List<Int> {
+  range_list(0, lines.size).filter(at => row_on(lines[at]).size > 0)
+}
+
+pub spec fn row_on(line: [u8]) -> [u8] { line.cut('#').0.trim() }
+
 // The words are SIGNAL FRAME BIT TYPE -> FRAME BIT TYPE SCALE OFFSET.
 pub spec fn spells_route(words: [List<u8>], route: Route) -> Bool {
   words.size == 10

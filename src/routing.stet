@@ -3,6 +3,7 @@
 must not panic
 
 import ./frame { Frame, FrameId }
+import ./grammar { spells_table }
 import ./problems { Problem, is_sound }
 import ./route { Route }
 import ./rows
@@ -34,6 +35,14 @@ pub fn Table.new(routes: [Route]) -> Table fails Refused {
 // Reads a table's text. A refusal lists the lines that can't be read, and then the problems of the
 // other rows, so that they can all be mended at once.
 pub fn Table.parse(text: Str) -> Table fails Refused {
+  // No row is lost, misread or made up. Like any Table, the result is sound.
+  claim if succeeds { spells_table(text, result.routes) }
+
+  // A well-formed table with no fault is never refused.
+  claim every wanted: List<Route> {
+    if spells_table(text, wanted) and is_sound(wanted) { succeeds and result.routes == wanted }
+  }
+
   (routes, mistakes) = rows.parse(text)
   if mistakes.is_empty() { return Table.new(routes) }
   fail Refused {

@@ -10,8 +10,8 @@ must not panic
 import ./format { Format, Value, Width }
 import ./frame { Bus, Field, FrameId }
 import ./grammar {
-  lines_of, split_lines, unmarked, spells_format, spells_frame, spells_place, spells_ratio,
-  spells_route,
+  row_on, row_positions, spells_routes, spells_table, lines_of, split_lines, unmarked,
+  spells_format, spells_frame, spells_place, spells_ratio, spells_route,
 }
 import ./route { Place, Route }
 import ./scale { Denominator, Scale }
@@ -36,11 +36,40 @@ Malformed is Shown {
 
 // Returns the rows that could be read, and the first mistake in each of the others.
 pub fn parse(text: Str) -> (List<Route>, List<Malformed>) {
+  claim if result.1.is_empty() { spells_table(text, result.0) }
+  claim every wanted: List<Route> {
+    if spells_table(text, wanted) { result.1.is_empty() and result.0 == wanted }
+  }
+
   plain = normalize(text)
+  spec lines = lines_of(text)
   var routes = List<Route>(), mistakes = List<Malformed>()
   for index, line in plain.lines() {
+    spec done = range_list(0, index).filter(at => row_on(lines[at]).size > 0)
+
+    invariant routes.size + mistakes.size == done.size
+    invariant if mistakes.is_empty() {
+      every k, at in done {
+        routes[k].line == at + 1 and spells_route(row_on(lines[at]).word_list(), routes[k])
+      }
+    }
+
+    invariant every wanted: List<Route> {
+      if spells_routes(lines, wanted) { mistakes.is_empty() and routes.is_prefix_of(wanted) }
+    }
+
     row = line.cut('#').0.trim()
     if row.is_empty() { continue }
+    prove row == row_on(lines[index])
+    proof next_row(lines, index)
+    prove every wanted: List<Route> {
+      if spells_routes(lines, wanted) {
+        routes.size < wanted.size
+          and wanted[routes.size].line == index + 1
+          and spells_route(row.word_list(), wanted[routes.size])
+      }
+    }
+
     route = parse_row(row, index + 1) catch mistake {
       mistakes.push(mistake)
       continue

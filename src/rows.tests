@@ -98,8 +98,47 @@ test "a row with a word too few or too many, or without its arrow" {
 
 fn written(place: Place) -> Text { "{place.frame} {place.field.start} {place.field.format}" }
 
+fn written_row(source: Place, target: Place, scale: Scale) -> Text {
+  "s {written(source)} -> {written(target)} {scale.numerator}/{scale.denominator} {scale.offset}"
+}
+
 test "any row that's written is read back" (source: Place, target: Place, scale: Scale) {
-  row =
-    "s {written(source)} -> {written(target)} {scale.numerator}/{scale.denominator} {scale.offset}"
-  expect only_route(row) == Route { line: 1, signal: "s", source, target, scale }
+  expect only_route(written_row(source, target, scale))
+    == Route { line: 1, signal: "s", source, target, scale }
+}
+
+type Content = blank | junk | row(Place, Place, Scale)
+
+table Ending | bytes: Str {
+  lf         | "\n"
+  cr_lf      | "\r\n"
+  cr         | "\r"
+}
+
+data Line { content: Content, has_comment: Bool, ending: Ending }
+
+test "each line of a file gives its route, or its mistake, or nothing" (lines: [Line]) {
+  var text = "", routes = List<Route>(), bad_lines = List<Int>()
+  for index, line in lines {
+    // The tab keeps a CR from joining the LF of a blank line after it.
+    text.add("\t")
+    match line.content {
+      :blank => {}
+      :junk => {
+        text.add("junk")
+        bad_lines.push(index + 1)
+      }
+      :row(source, target, scale) => {
+        text.add(written_row(source, target, scale))
+        routes.push(Route { line: index + 1, signal: "s", source, target, scale })
+      }
+    }
+
+    if line.has_comment { text.add("#{coolant}") }
+    text.add(line.ending.bytes)
+  }
+
+  (read, mistakes) = parse(text)
+  expect read == routes
+  expect mistakes.map(mistake => Int(mistake.line)) == bad_lines
 }

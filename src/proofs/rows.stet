@@ -1,4 +1,5 @@
-// Shows that turning every line ending into LF, and then splitting at those, finds the right lines.
+// Lemmas for rows.stet. Most show that turning every line ending into LF, and then splitting at
+// those, finds the right lines.
 
 part of rows
 
@@ -103,4 +104,19 @@ proof fn lines_drops_mark(text: Str) {
   if text.starts_with("\u{feff}") {
     prove text.bytes.find_or_end('\n') == 3 + text.bytes[3..].find_or_end('\n')
   }
+}
+
+// The rows before this line come first, and if it has one too, that's the next.
+proof fn next_row(lines: [List<u8>], index: Int) {
+  require 0 <= index < lines.size
+
+  spec done = range_list(0, index).filter(at => row_on(lines[at]).size > 0)
+  claim if row_on(lines[index]).size > 0 {
+    done.size < row_positions(lines).size and row_positions(lines)[done.size] == index
+  }
+
+  range_list_join(0, index, lines.size)
+  range_list_join(index, index + 1, lines.size)
+  prove row_positions(lines)
+    == done + range_list(index, lines.size).filter(at => row_on(lines[at]).size > 0)
 }
