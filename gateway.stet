@@ -7,8 +7,10 @@ must not panic
 
 import grants
 import io
+import system
 import ./src/format
 import ./src/frame
+import ./src/grammar { spells_table }
 import ./src/problems
 import ./src/route
 import ./src/routing
@@ -45,6 +47,26 @@ pub type Refused = routing.Refused
 pub fn load(handle: grants.Readable, name: Str = ".") -> Table fails io.Error | Refused
     uses files.read {
   claim never uses files except [files.read]
+
+  // It asks once for the whole of the named file, and sets no limit of its own.
+  claim grants.Readable.read.calls.size == 1
+  claim before grants.Readable.read(_, file, limit) { file == name and limit == system.no_limit }
+  claim (fails io.Error) == (grants.Readable.read failed _)
+
+  // The table has every row of those bytes, and a well-formed one with no fault is never refused.
+  claim if succeeds {
+    any grants.Readable.read(_, _, _) returned bytes {
+      spells_table(bytes.utf8_lossy(), result.routes)
+    }
+  }
+
+  claim every grants.Readable.read(_, _, _) returned bytes {
+    every wanted: List<Route> {
+      if spells_table(bytes.utf8_lossy(), wanted) and problems.is_sound(wanted) {
+        succeeds and result.routes == wanted
+      }
+    }
+  }
 
   // Only comments and signals' names can be other than ASCII, so an old encoding changes no route.
   Table.parse(handle.read(name).utf8_lossy())
