@@ -100,13 +100,29 @@ pub fn Table.targets_of(self, source: FrameId) -> List<FrameId> {
     every j in 0..i { result[i] != result[j] }
   }
 
+  claim is_in_table_order(result, @routes_from(source))
+
   var targets = List<FrameId>()
   routes = @routes_from(source)
   for at, route in routes {
     invariant every done in routes[..at] { targets.has(done.target.frame) }
+    invariant every id in targets { first_route_to(id, routes) < at }
+    invariant is_in_table_order(targets, routes)
 
     targets.push_unique(route.target.frame)
   }
 
   targets
+}
+
+pub spec fn is_in_table_order(targets: [FrameId], routes: [Route]) -> Bool {
+  every i in 0..targets.size {
+    every j in 0..i {
+      first_route_to(targets[j], routes) < first_route_to(targets[i], routes)
+    }
+  }
+}
+
+pub spec fn first_route_to(target: FrameId, routes: [Route]) -> Int {
+  routes.find_where(route => route.target.frame == target) else routes.size
 }
