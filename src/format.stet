@@ -16,8 +16,17 @@ Format is Shown {
   }
 }
 
-pub fn Format.unsigned(width: Width) -> Format { Format { width, is_signed: false } }
-pub fn Format.signed(width: Width) -> Format { Format { width, is_signed: true } }
+pub fn Format.unsigned(width: Width) -> Format {
+  claim result.lowest() == 0 and result.highest() == (1 << width) - 1
+
+  Format { width, is_signed: false }
+}
+
+pub fn Format.signed(width: Width) -> Format {
+  claim result.lowest() == -(1 << (width - 1)) and result.highest() == (1 << (width - 1)) - 1
+
+  Format { width, is_signed: true }
+}
 
 pub fn Format.lowest(self) -> Value {
   claim result == if @is_signed { -(1 << (@width - 1)) } else { 0 }
@@ -31,7 +40,11 @@ pub fn Format.highest(self) -> Value {
   if @is_signed { (u64(1) << (@width - 1)) - 1 } else { u64.max_value() >> (64 - @width) }
 }
 
-pub fn Format.holds(self, number: i128) -> Bool { @lowest() <= number <= @highest() }
+pub fn Format.holds(self, number: i128) -> Bool {
+  claim result == (@saturate(number) == number)
+
+  @lowest() <= number <= @highest()
+}
 
 // Returns the value of this format that's nearest to the number.
 pub fn Format.saturate(self, number: i128) -> Value {

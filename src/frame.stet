@@ -71,7 +71,11 @@ pub fn Frame.zeros(id: FrameId) -> Frame {
   Frame { id, bytes: [0; largest_payload] }
 }
 
-pub fn Frame.payload(self) -> [u8] { @bytes[..@id.bus.payload_size] }
+pub fn Frame.payload(self) -> [u8] {
+  claim result.size == if @id.bus is :body { 8 } else { 32 }
+
+  @bytes[..@id.bus.payload_size]
+}
 
 pub spec fn Frame.bit(self, position: Int) -> Bool { bit_at(@payload(), position) }
 

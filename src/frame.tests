@@ -1,3 +1,10 @@
+test "every frame's id has the bus and the number that it was given" {
+  for number in 0..=0xffff {
+    expect FrameId.body(u16(number)) == FrameId { bus: :body, number: u16(number) }
+    expect FrameId.drive(u16(number)) == FrameId { bus: :drive, number: u16(number) }
+  }
+}
+
 test "a frame has exactly its bus's size" {
   expect Frame.new(FrameId.body(1), [0; 8]) == Frame.zeros(FrameId.body(1))
   expect Frame.new(FrameId.drive(1), [0; 32]) == Frame.zeros(FrameId.drive(1))
