@@ -68,6 +68,31 @@ test "a refusal lists every kind of problem at once" {
   panic("the table was accepted")
 }
 
+fn problems_of(text: Str) -> List<Problem> {
+  _ = Table.parse(text) catch refused { return refused.problems }
+  []
+}
+
+test "a long refusal leaves nothing out" {
+  // Each of these rows has a target that's outside its frame and overlaps its source.
+  var text = ""
+  for number in 0..300 {
+    text.add("s body:{number} 56 u8 -> body:{number} 60 u8 1 0\n")
+  }
+
+  junk_count = each(0, 300)
+  listed = problems_of(text + "junk\n".repeat(junk_count)).map(problem => match problem {
+    :malformed(mistake) => "malformed {mistake.line}"
+    :outside(field) => "outside {field.line}"
+    :overlap(field, _) => "overlap {field.line}"
+  })
+
+  expect listed
+    == List.filled_by(junk_count, i => "malformed {301 + i}")
+      + List.filled_by(300, i => "outside {1 + i}")
+      + List.filled_by(300, i => "overlap {1 + i}")
+}
+
 test "a table with no rows routes nothing" {
   expect Table.parse(each("", "# nothing yet\n")).targets_of(engine).is_empty()
 }

@@ -96,6 +96,16 @@ test "a row with a word too few or too many, or without its arrow" {
   expect parse(row).1 == [Malformed { line: 1, expected: :row, found: row.trim() }]
 }
 
+test "a row with several mistakes is reported by its first" {
+  first = each(1, 2, 3, 5, 6, 7, 8)
+  var words = coolant.words().list().map(word => "{word}")
+  for at in first..words.size {
+    if words[at] != "->" { words[at] = "bad{at}" }
+  }
+
+  expect parse(words.join(" ")).1.map(mistake => mistake.found) == ["bad{first}"]
+}
+
 fn written(place: Place) -> Text { "{place.frame} {place.field.start} {place.field.format}" }
 
 fn written_row(source: Place, target: Place, scale: Scale) -> Text {
