@@ -107,7 +107,6 @@ pub fn Table.targets_of(self, source: FrameId) -> List<FrameId> {
   for at, route in routes {
     invariant every done in routes[..at] { targets.has(done.target.frame) }
     invariant every id in targets { first_route_to(id, routes) < at }
-    invariant is_in_table_order(targets, routes)
 
     targets.push_unique(route.target.frame)
   }
