@@ -12,6 +12,7 @@
 5. No frame is routed with a table whose fields overlap or point outside a frame, and a well-formed table with neither fault is never refused.
 6. Every signal of an incoming frame reaches the field that its row names.
 7. The routing table's file is never changed.
+8. A table is made from the whole of its file. No row is lost, misread or made up.
 
 ## Other rules
 - A row may route between two frames of one bus, or between two fields of one frame.
@@ -22,5 +23,6 @@
 - `route` doesn't say that a value saturated. A logger can compare `route.scale.apply(value)` with `route.translate(value)`.
 - A table with no rows is accepted. Signals' names are only labels, and may repeat.
 - A refusal lists the unreadable lines, each with its first mistake, then the fields outside their frames, then the overlaps. Every overlapping field is named, but not every pair.
+- A scale's numbers and an offset may begin with `+`, and hex digits may be in either case.
 - A minus sign on a scale's denominator is moved to its numerator, and the scale is refused if either then doesn't fit.
-- Lines may end in LF, CR LF or CR, and the file may begin with a byte-order mark. Bytes that aren't UTF-8 are accepted in comments and names, and read as U+FFFD.
+- Lines may end in LF, CR LF or CR, and the file may begin with a byte-order mark, or two. Bytes that aren't UTF-8 are accepted in comments and names, and read as U+FFFD.

@@ -45,17 +45,27 @@ The whole table is refused if a line can't be read, a field points outside its f
 
 ## What's proved
 For every table, frame and value:
+- `load` asks once for the whole of the named file, with no size limit of its own. It fails with `io.Error` exactly when that read fails.
+- A table from `load` or `Table.parse` has one route for each row of the text, in order, with that row's line number, name, fields, scale and offset. No row is lost, misread or made up, so a line that can't be read refuses the table.
+- `load` and `Table.parse` accept every well-formed table whose fields neither overlap nor point outside a frame, and `Table.new` accepts every such list of routes. No other `Table` exists.
 - A rescaled value is the exact result, offset included, rounded once, half to even.
 - A value outside the target's range becomes the nearer end of that range. A rising source never makes the target fall, or rise if the scale is negative.
 - A value that fits a field is unpacked as it was packed, and is stored in the bits described above.
-- `route` returns each of the incoming frame's targets exactly once, and each holds all of its signals from that frame.
+- `route` returns each of the incoming frame's targets exactly once, in the order in which that frame's rows first name them, and each holds all of its signals from that frame. So every signal reaches the field that its row in the file names.
 - In every frame, the bits outside those signals' fields stay as the gateway last saw or packed them.
-- No `Table` exists whose fields overlap or point outside a frame, and `Table.new` accepts every other list of routes.
 - No table's text and no incoming frame can make the package overflow or panic, short of running out of memory.
 
-The compiler also checks that `load` changes no file.
+The compiler also checks that `load` changes no file. The `must be proved` line in gateway.stet binds every file in src/, so `stet prove` refuses a claim there that's only tested. test/must_be_proved.sh checks that it still does.
+
+### Where the proofs stop
+- They start from the bytes that the handle's `read` returns, and assume the claims of Stet's standard library. A file that was cut short before it was read, at a row's end or inside its offset, is still a well-formed table.
+- "Well-formed", and what a row means, are defined by src/grammar.stet. It's written apart from the parser, and it's only tested that it matches "The table" above.
+
+## What's checked at run time
+- That a field which you pass to `unpack` or `pack` fits its frame, and that a number which you use as a `Width`, a `Denominator` or a `Value` is in range. The call panics otherwise, unless your own program proves it.
 
 ## What's only tested
-- Reading the table's file and turning its text into routes, including the refusal of lines that can't be read.
-- That a refusal names the right fields and lines, and the order in which `route` returns its frames.
-- Size. test/largest.stet routes every body frame through a table of 262,144 rows. By hand, a table of 4 million rows loaded in about 3 seconds and 1.7 GB, and the demo's table routed about 8 million frames a second.
+- That the handle's `read` returns the whole file, or fails if the disk does or the file is over the handle's size limit.
+- What a refusal says: that it lists every problem, in order, and names the right lines, words and fields.
+- That `FrameId.body` and `FrameId.drive` make the id that they're given, and how frames and refusals print.
+- Size. test/largest.stet loads a file of 262,144 rows and routes every body frame through it, and has it refused for one overlap in its last row. By hand, a table of 4 million rows loaded in about 3 seconds and 1.7 GB, and the demo's table routed about 8 million frames a second.
