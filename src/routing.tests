@@ -96,3 +96,31 @@ test "a long refusal leaves nothing out" {
 test "a table with no rows routes nothing" {
   expect Table.parse(each("", "# nothing yet\n")).targets_of(engine).is_empty()
 }
+
+fn report_on(text: Str) -> Text {
+  _ = Table.parse(text) catch refused { return "{refused}" }
+  ""
+}
+
+test "a table can't send a terminal the command to hide the rest of its refusal" {
+  report =
+    report_on("a drive:1 0 u8 -> body:1 0 u8 1 \u{1b}[8m\nb drive:1 0 u8 -> drive:1 7 u8 1 0")
+  expect report.lines()[1]
+    == `  line 1 has "\u{1b}[8m" in place of a whole offset that fits in 64 bits`
+}
+
+test "a refusal shows a mistake that can't be seen in the file" {
+  (word, shown) = each(
+    ("-40\u{a0}", `-40\u{a0}`),
+    ("-40\u{200b}", `-40\u{200b}`),
+    ("\u{2212}40", `\u{2212}40`),
+    ("-40\u{0}", `-40\u{0}`),
+  )
+
+  expect report_on("a drive:1 0 u8 -> body:1 0 u8 1 {word}").lines()[1]
+    == "  line 1 has \"{shown}\" in place of a whole offset that fits in 64 bits"
+}
+
+test "a refusal shows the byte-order mark between two files that were joined" {
+  expect report_on("# first\n\u{feff}# second").contains(`line 2 has "\u{feff}" in place of a row`)
+}
