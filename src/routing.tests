@@ -124,3 +124,15 @@ test "a refusal shows a mistake that can't be seen in the file" {
 test "a refusal shows the byte-order mark between two files that were joined" {
   expect report_on("# first\n\u{feff}# second").contains(`line 2 has "\u{feff}" in place of a row`)
 }
+
+test "whatever is in a file, its refusal is plain ASCII with a line for each problem" (
+  before: Text,
+  odd: Char,
+  after: Text,
+) {
+  word = "{before}{odd}{after}"
+  text = "{word}\na drive:1 0 u8 -> body:1 0 u8 1 {word}\nb drive:1 0 u8 -> drive:1 7 u8 1 0"
+  report = report_on(text)
+  expect report.count("\n") == problems_of(text).size
+  expect report.bytes.all(byte => byte is '\t' | '\n' | ' '..='~')
+}

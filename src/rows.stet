@@ -30,8 +30,15 @@ pub data Malformed { line: Size, expected: Expected, found: Text }
 
 Malformed is Shown {
   fn text(self) -> Text {
+    // Nothing from the file can be invisible, break the line or be a command to a terminal.
+    claim is_plain_ascii(result)
+
     "line {@line} has \"{@found}\" in place of {@expected.description}"
   }
+}
+
+pub spec fn is_plain_ascii(text: [u8]) -> Bool {
+  every byte in text { byte == '\t' or ' ' <= byte <= '~' }
 }
 
 // Returns the rows that could be read, and the first mistake in each of the others.
