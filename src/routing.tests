@@ -125,6 +125,10 @@ test "a refusal shows the byte-order mark between two files that were joined" {
   expect report_on("# first\n\u{feff}# second").contains(`line 2 has "\u{feff}" in place of a row`)
 }
 
+test "a refusal quotes a row's tabs and plain characters as they are" {
+  expect report_on("a\t!1\\10 ~").contains("line 1 has \"a\t!1\\10 ~\" in place of a row")
+}
+
 test "whatever is in a file, its refusal is plain ASCII with a line for each problem" (
   before: Text,
   odd: Char,

@@ -33,12 +33,31 @@ Malformed is Shown {
     // Nothing from the file can be invisible, break the line or be a command to a terminal.
     claim is_plain_ascii(result)
 
-    "line {@line} has \"{@found}\" in place of {@expected.description}"
+    "line {@line} has \"{escaped(@found)}\" in place of {@expected.description}"
   }
 }
 
 pub spec fn is_plain_ascii(text: [u8]) -> Bool {
   every byte in text { byte == '\t' or ' ' <= byte <= '~' }
+}
+
+// Writes each character that isn't plain ASCII as its code, such as \u{a0} for a no-break space.
+// `error.printable` would leave that one as it is, and it's just the kind that spoils a row.
+fn escaped(text: Str) -> Text {
+  claim is_plain_ascii(result)
+
+  var shown = ""
+  for char in text.chars {
+    invariant is_plain_ascii(shown)
+
+    if char is '\t' | ' '..='~' {
+      shown.push_char(char)
+    } else {
+      shown.add("\\u\{{Int(char).hex(1)}}")
+    }
+  }
+
+  shown
 }
 
 // Returns the rows that could be read, and the first mistake in each of the others.
