@@ -57,9 +57,51 @@ spec fn are_apart(fields: [RowField]) -> Bool {
   }
 }
 
+// The problems name each field of these routes that's at fault, and blame no other.
+pub spec fn names_faults(problems: [Problem], routes: [Route]) -> Bool {
+  names_outside(problems, fields_of(routes)) and names_overlaps(problems, fields_of(routes))
+}
+
+pub spec fn fields_of(routes: [Route]) -> List<RowField> {
+  routes.map(route => RowField { line: route.line, side: :source, place: route.source })
+    + routes.map(route => RowField { line: route.line, side: :target, place: route.target })
+}
+
+pub spec fn names_outside(problems: [Problem], fields: [RowField]) -> Bool {
+  every field: RowField {
+    problems.has(:outside(field)) == (fields.has(field) and not lies_inside(field.place))
+  }
+}
+
+// Each pair that's listed does overlap, and each field that overlaps another is in some pair.
+pub spec fn names_overlaps(problems: [Problem], fields: [RowField]) -> Bool {
+  (every problem in problems {
+    if problem is :overlap(a, b) {
+      any i in 0..fields.size {
+        any j in 0..fields.size { clash(fields, i, j) and fields[i] == a and fields[j] == b }
+      }
+    }
+  })
+    and every i in 0..fields.size {
+      every j in 0..fields.size {
+        if clash(fields, i, j) { is_in_a_pair(problems, fields[i]) }
+      }
+    }
+}
+
+pub spec fn clash(fields: [RowField], i: Int, j: Int) -> Bool {
+  i != j and overlap(fields[i].place, fields[j].place)
+}
+
+pub spec fn is_in_a_pair(problems: [Problem], field: RowField) -> Bool {
+  any problem in problems { problem is :overlap(a, b) and (a == field or b == field) }
+}
+
 // Lists the fields that are outside their frames, and then those that overlap.
 pub fn find(routes: [Route]) -> List<Problem> {
   claim result.is_empty() == is_sound(routes)
+  claim names_faults(result, routes)
+  claim every problem in result { problem is not :malformed(_) }
 
   sources = routes.map(route => RowField { line: route.line, side: :source, place: route.source })
   targets = routes.map(route => RowField { line: route.line, side: :target, place: route.target })
@@ -80,12 +122,29 @@ fn position(place: Place) -> (Int, u16, Size) {
 // reaches furthest. That names every field that overlaps another, without listing all of the pairs.
 fn find_overlaps(fields: [RowField]) -> List<Problem> {
   claim result.is_empty() == are_apart(fields)
+  claim names_overlaps(result, fields)
+  claim every problem in result { problem is :overlap(_, _) }
 
   in_order = fields.sorted_by(field => position(field.place))
   var problems = List<Problem>(), furthest: RowField? = none
+  spec var furthest_at = -1
   for at, field in in_order {
     invariant problems.is_empty() == are_apart(in_order[..at])
-    invariant if problems.is_empty() { furthest == in_order[..at].last() }
+    invariant names_overlaps(problems, in_order[..at])
+    invariant every problem in problems { problem is :overlap(_, _) }
+
+    // `furthest` is a field of the latest frame, and none of that frame's others reaches past it.
+    invariant -1 <= furthest_at < at and (furthest_at >= 0 or at == 0)
+    invariant furthest == in_order.get(furthest_at)
+    invariant if at > 0 {
+      in_order[furthest_at].place.frame == in_order[at - 1].place.frame
+    }
+
+    invariant every done in in_order[..at] {
+      if done.place.frame == in_order[furthest_at].place.frame {
+        done.place.field.end() <= in_order[furthest_at].place.field.end()
+      }
+    }
 
     if furthest is some(earlier) and earlier.place.frame == field.place.frame {
       reach = earlier.place.field.end()
@@ -94,6 +153,7 @@ fn find_overlaps(fields: [RowField]) -> List<Problem> {
     }
 
     furthest = field
+    spec furthest_at = at
   }
 
   problems

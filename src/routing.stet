@@ -4,7 +4,7 @@ must not panic
 
 import ./frame { Frame, FrameId }
 import ./grammar { spells_table }
-import ./problems { Problem, is_sound }
+import ./problems { Problem, is_sound, names_faults }
 import ./route { Route }
 import ./rows
 
@@ -26,6 +26,9 @@ Refused is Shown {
 pub fn Table.new(routes: [Route]) -> Table fails Refused {
   claim succeeds == is_sound(routes)
   claim if succeeds { result.routes == routes }
+  claim if fails Refused { problems: listed } {
+    names_faults(listed, routes) and every problem in listed { problem is not :malformed(_) }
+  }
 
   found = problems.find(routes)
   if not found.is_empty() { fail Refused { problems: found } }
