@@ -48,12 +48,14 @@ For every table, frame and value:
 - `load` asks once for the whole of the named file, with no size limit of its own. It fails with `io.Error` exactly when that read fails.
 - A table from `load` or `Table.parse` has one route for each row of the text, in order, with that row's line number, name, fields, scale and offset. No row is lost, misread or made up, so a line that can't be read refuses the table.
 - `load` and `Table.parse` accept every well-formed table whose fields neither overlap nor point outside a frame, and `Table.new` accepts every such list of routes. No other `Table` exists.
+- A refusal's `problems` name each line that can't be read and, in the other rows, each field that points outside its frame or overlaps another. They blame no other line or field, and each pair that they list does overlap.
 - A rescaled value is the exact result, offset included, rounded once, half to even.
 - A value outside the target's range becomes the nearer end of that range. A rising source never makes the target fall, or rise if the scale is negative.
 - A value that fits a field is unpacked as it was packed, and is stored in the bits described above.
 - `route` returns each of the incoming frame's targets exactly once, in the order in which that frame's rows first name them, and each holds all of its signals from that frame. So every signal reaches the field that its row in the file names.
 - In every frame, the bits outside those signals' fields stay as the gateway last saw or packed them.
 - No table's text and no incoming frame can make the package overflow or panic, short of running out of memory.
+- The message for an unreadable line is printable ASCII and tabs, whatever is in the file.
 
 The compiler also checks that `load` changes no file. The `must be proved` line in gateway.stet binds every file in src/, so `stet prove` refuses a claim there that's only tested. test/must_be_proved.sh checks that it still does.
 
@@ -66,6 +68,6 @@ The compiler also checks that `load` changes no file. The `must be proved` line 
 
 ## What's only tested
 - That the handle's `read` returns the whole file, or fails if the disk does or the file is over the handle's size limit.
-- What a refusal says: that it lists every problem, in order, and names the right lines, words and fields.
+- The order of a refusal's problems, that none is listed twice, and which word of an unreadable line it quotes.
 - That `FrameId.body` and `FrameId.drive` make the id that they're given, and how frames and refusals print.
 - Size. test/largest.stet loads a file of 262,144 rows and routes every body frame through it, and has it refused for one overlap in its last row. By hand, a table of 4 million rows loaded in about 3 seconds and 1.7 GB, and the demo's table routed about 8 million frames a second.

@@ -68,6 +68,11 @@ pub fn load(handle: grants.Readable, name: Str = ".") -> Table fails io.Error | 
     }
   }
 
+  // A refusal is about those bytes too.
+  claim if fails Refused(refused) {
+    any grants.Readable.read(_, _, _) returned bytes { refused.is_right_for(bytes.utf8_lossy()) }
+  }
+
   // Only comments and signals' names can be other than ASCII, so an old encoding changes no route.
   Table.parse(handle.read(name).utf8_lossy())
 }

@@ -20,6 +20,24 @@ pub spec fn spells_routes(lines: [List<u8>], routes: [Route]) -> Bool {
   }
 }
 
+// Whether some route is spelled on this line.
+pub spec fn is_readable(line: [u8]) -> Bool {
+  any route: Route { spells_route(row_on(line).word_list(), route) }
+}
+
+// Like `spells_routes`, but it passes over the rows that can't be read.
+pub spec fn spells_readable_routes(lines: [List<u8>], routes: [Route]) -> Bool {
+  positions = row_positions(lines).filter(at => is_readable(lines[at]))
+  routes.size == positions.size and every k, at in positions {
+    routes[k].line == at + 1 and spells_route(row_on(lines[at]).word_list(), routes[k])
+  }
+}
+
+// The numbers of the lines that have a row which can't be read, in order.
+pub spec fn unreadable_lines(lines: [List<u8>]) -> List<Int> {
+  row_positions(lines).filter(at => not is_readable(lines[at])).map(at => at + 1)
+}
+
 // The positions of the lines that have more on them than spaces and a comment.
 pub spec fn row_positions(lines: [List<u8>]) -> List<Int> {
   range_list(0, lines.size).filter(at => row_on(lines[at]).size > 0)

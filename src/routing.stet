@@ -3,7 +3,7 @@
 must not panic
 
 import ./frame { Frame, FrameId }
-import ./grammar { spells_table }
+import ./grammar { lines_of, spells_readable_routes, spells_table, unreadable_lines }
 import ./problems { Problem, is_sound, names_faults }
 import ./route { Route }
 import ./rows
@@ -20,6 +20,19 @@ Refused is Shown {
   fn text(self) -> Text {
     "the routing table is refused:\n" + @problems.map(problem => "  {problem}").join("\n")
   }
+}
+
+// The refusal names each line of the text that can't be read, and each field at fault in the other
+// rows. It blames nothing else.
+pub spec fn Refused.is_right_for(self, text: [u8]) -> Bool {
+  lines = lines_of(text)
+  (every line: Int {
+    unreadable_lines(lines).has(line)
+      == any problem in @problems { problem is :malformed(mistake) and mistake.line == line }
+  })
+    and any routes: List<Route> {
+      spells_readable_routes(lines, routes) and names_faults(@problems, routes)
+    }
 }
 
 // Refuses all of the routes if any field overlaps another or points outside its frame.
@@ -45,6 +58,8 @@ pub fn Table.parse(text: Str) -> Table fails Refused {
   claim every wanted: List<Route> {
     if spells_table(text, wanted) and is_sound(wanted) { succeeds and result.routes == wanted }
   }
+
+  claim if fails refused { refused.is_right_for(text) }
 
   (routes, mistakes) = rows.parse(text)
   if mistakes.is_empty() { return Table.new(routes) }

@@ -11,7 +11,8 @@ import ./format { Format, Value, Width }
 import ./frame { Bus, Field, FrameId }
 import ./grammar {
   row_on, row_positions, spells_routes, spells_table, lines_of, split_lines, unmarked,
-  spells_format, spells_frame, spells_place, spells_ratio, spells_route,
+  spells_format, spells_frame, spells_place, spells_ratio, spells_route, is_readable,
+  spells_readable_routes, unreadable_lines,
 }
 import ./route { Place, Route }
 import ./scale { Denominator, Scale }
@@ -67,11 +68,22 @@ pub fn parse(text: Str) -> (List<Route>, List<Malformed>) {
     if spells_table(text, wanted) { result.1.is_empty() and result.0 == wanted }
   }
 
+  claim spells_readable_routes(lines_of(text), result.0)
+  claim result.1.map(mistake => Int(mistake.line)) == unreadable_lines(lines_of(text))
+
   plain = normalize(text)
   spec lines = lines_of(text)
   var routes = List<Route>(), mistakes = List<Malformed>()
   for index, line in plain.lines() {
     spec done = range_list(0, index).filter(at => row_on(lines[at]).size > 0)
+    spec read = done.filter(at => is_readable(lines[at]))
+
+    invariant routes.size == read.size and every k, at in read {
+      routes[k].line == at + 1 and spells_route(row_on(lines[at]).word_list(), routes[k])
+    }
+
+    invariant mistakes.map(mistake => Int(mistake.line))
+      == done.filter(at => not is_readable(lines[at])).map(at => at + 1)
 
     invariant routes.size + mistakes.size == done.size
     invariant if mistakes.is_empty() {
@@ -125,8 +137,10 @@ fn parse_row(row: Str, line: Size) -> Route fails Malformed {
   }
 
   claim every route: Route {
-    if route.line == line and spells_route(row.word_list(), route) { succeeds and result == route }
+    if spells_route(row.word_list(), route) { succeeds and result == Route { ..route, line } }
   }
+
+  claim if fails mistake { mistake.line == line }
 
   words = row.words().list()
   if words.size != 10 or words[4] != "->" { fail Malformed { line, expected: :row, found: row } }
@@ -144,6 +158,8 @@ fn parse_place(frame_word: Str, bit_word: Str, format_word: Str, line: Size) -> 
   claim every place: Place {
     if spells_place(frame_word, bit_word, format_word, place) { succeeds and result == place }
   }
+
+  claim if fails mistake { mistake.line == line }
 
   id = parse_frame(frame_word) else fail Malformed { line, expected: :frame, found: frame_word }
   start = parse_bit(bit_word) else fail Malformed { line, expected: :bit, found: bit_word }
