@@ -54,7 +54,7 @@ For every table, frame and value:
 - A value that fits a field is unpacked as it was packed, and is stored in the bits described above.
 - `route` returns each of the incoming frame's targets exactly once, in the order in which that frame's rows first name them, and each holds all of its signals from that frame. So every signal reaches the field that its row in the file names.
 - In every frame, the bits outside those signals' fields stay as the gateway last saw or packed them.
-- No table's text and no incoming frame can make the package overflow or panic, short of running out of memory.
+- No table's text and no incoming frame can make the package overflow, panic or loop forever, short of running out of memory.
 - The message for an unreadable line is printable ASCII and tabs, whatever is in the file.
 
 The compiler also checks that `load` changes no file. The `must be proved` line in gateway.stet binds every file in src/, so `stet prove` refuses a claim there that's only tested. test/must_be_proved.sh checks that it still does.

@@ -4,6 +4,7 @@ pub module
 
 must be proved
 must not panic
+must terminate
 
 import grants
 import io

@@ -1,0 +1,46 @@
+// Rules about several calls of the package, which are made here as a host would make them.
+
+import grants
+import ./gateway { Field, Frame, FrameId, Gateway, Route, Table }
+
+// `must not panic` lets a function have a `require`, which would make its caller panic instead.
+// These functions show that a host can pass any table, any frame and any field that fits.
+
+pub fn any_file_is_safe(handle: grants.Readable, name: Str) {
+  claim never panics
+
+  _ = gateway.load(handle, name) catch _ {}
+}
+
+pub fn any_table_is_safe(text: Str, routes: [Route]) {
+  claim never panics
+
+  _ = Table.parse(text) catch _ {}
+  _ = Table.new(routes) catch _ {}
+}
+
+pub fn any_frame_is_safe(
+  take table: Table,
+  edit bridge: Gateway,
+  id: FrameId,
+  payload: [u8],
+  edit target: Frame,
+) {
+  claim never panics
+
+  frame = Frame.new(id, payload) catch _ { return }
+  table.translate(frame, edit target)
+  for route in table.routes_from(id) { _ = route.translate(frame.unpack(route.source.field)) }
+  _ = bridge.route(frame)
+  bridge.remember(frame)
+  _ = Gateway.new(table).latest(id)
+}
+
+pub fn any_field_that_fits_is_safe(edit frame: Frame, field: Field, value: i128) {
+  claim never panics
+
+  if field.start + field.format.width <= 8 * frame.payload().size {
+    frame.pack(field, value)
+    _ = frame.unpack(field)
+  }
+}
