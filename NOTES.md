@@ -25,5 +25,5 @@
 - A refusal lists the unreadable lines, each with its first mistake, then the fields outside their frames, then the overlaps. Every overlapping field is named, but not every pair.
 - When a refusal is printed, anything that it quotes from the file, other than printable ASCII and tabs, is written as a code such as `\u{a0}`. `Malformed.found` has the text unescaped.
 - A scale's numbers and an offset may begin with `+`, and hex digits may be in either case.
-- A minus sign on a scale's denominator is moved to its numerator, and the scale is refused if either then doesn't fit.
+- A minus sign on a scale's denominator is moved to its numerator.
 - Lines may end in LF, CR LF or CR, and the file may begin with a byte-order mark, or two. Bytes that aren't UTF-8 are accepted in comments and names, and read as U+FFFD.

@@ -39,7 +39,7 @@ Each line is a row, with spaces or tabs between its words. A `#` starts a commen
 
 - A frame's number is in decimal, or in hex after `0x`.
 - A type is `u1` to `u64`, or `i1` to `i64` in two's complement.
-- The target gets source × scale + offset. A scale is `n` or `n/d`, in signed 64-bit integers. An offset is a whole number from -2^63 to 2^64 - 1.
+- The target gets source × scale + offset. A scale is `n` or `n/d`, in signed 64-bit integers. `d` can't be 0, and if it's negative, neither number can be -2^63. An offset is a whole number from -2^63 to 2^64 - 1.
 
 The whole table is refused if a line can't be read, a field points outside its frame, or any two fields of one frame overlap, whether they're sources or targets.
 

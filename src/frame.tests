@@ -41,3 +41,8 @@ test "the ends of every format are read back, wherever the field is" {
     }
   }
 }
+
+test "a payload of the wrong size is reported with both sizes" {
+  expect "{WrongSize { id: FrameId.drive(0x101), size: 8 }}"
+    == "drive:0x101 needs 32 bytes, and has 8"
+}

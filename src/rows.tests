@@ -83,6 +83,12 @@ test "a bad scale" {
   )
 }
 
+test "under a negative denominator, neither number can be the lowest Int" {
+  expect_refused(8, each("1/-9223372036854775808", "-9223372036854775808/-3"), :scale)
+  expect only_route(row_with(8, "-9223372036854775807/-9223372036854775807")).scale
+    == Scale { numerator: Int.max_value(), denominator: Int.max_value(), offset: -40 }
+}
+
 test "a bad offset" {
   expect_refused(9, each("0.5", "1/2", "18446744073709551616", "-9223372036854775809"), :offset)
 }
@@ -104,6 +110,12 @@ test "a row with several mistakes is reported by its first" {
   }
 
   expect parse(words.join(" ")).1.map(mistake => mistake.found) == ["bad{first}"]
+}
+
+test "a mistake's message says what belongs in its place" {
+  (at, wanted) =
+    each((1, "a frame"), (2, "a bit's"), (3, "a type"), (8, "a scale"), (9, "a whole offset"))
+  expect "{parse(row_with(at, "?")).1[0]}".starts_with("line 1 has \"?\" in place of {wanted} ")
 }
 
 fn written(place: Place) -> Text { "{place.frame} {place.field.start} {place.field.format}" }
