@@ -7,11 +7,19 @@ Add it with `stet add DIR bench/gateway`, and write `may use files.read` below i
     import grants
     import bench/gateway { Frame, FrameId, Gateway }
 
-    fn main() {
-      var bridge = Gateway.new(gateway.load(grants.readable("routes.txt")))
+    fn main() -> u8 {
+      routing = gateway.load(grants.readable("routes.txt")) catch problem {
+        Console.print("{problem}")
+        return 1
+      }
+
+      var bridge = Gateway.new(routing)
       incoming = Frame.new(FrameId.body(0x31), [120, 0, 0, 0, 0, 0, 0, 0])
       for outgoing in bridge.route(incoming) { Console.print("{outgoing}") }
+      0
     }
+
+Print a refusal as this does, or go through its `problems`. If it's logged, or left to fail `main`, Stet puts it on one line and cuts it at 1,000 bytes, which is about ten problems.
 
 | Call | What it does |
 |-|-|
