@@ -3,6 +3,10 @@
 ## Open questions
 - **May two rows read the same source field?** SPEC.md refuses a table in which "any fields" overlap, so this is refused too, and one signal can't be sent to two places. Allowing it would do no harm to any frame.
 - **Can an offset be a fraction?** It's taken to be a whole number of the target's steps, added before rounding. So a conversion such as °F to °C in whole degrees, whose offset is -160/9, can't be written exactly.
+- **Should a file that was cut short be refused?** It loads if the cut is between rows, in a comment or in an offset. A last offset of `-40` that's cut to `-4` puts every value out by 36, and an empty file routes nothing. Requiring a final line ending would catch the offset, but refuse many files that were typed by hand. Only a last line such as `end` would catch them all, and every table would need one.
+- **Should a comment be refused if it holds another kind of line break?** Only LF and CR end a line. A row that follows U+2028, U+0085, a vertical tab or a form feed in a comment is part of that comment, though some editors show it on its own line. So it's silently not routed. The alternative is to refuse those characters in comments.
+- **What should a target carry for a signal that hasn't arrived?** It's sent at once, with zeros in that field unless the host has called `remember`, and a receiver can't tell those from a real reading. The alternative is to hold the target back until all of its sources have arrived.
+- **When a target frame itself arrives, should its routed fields keep their signals?** The incoming bits replace them. So if A and B fill T, and A, T and B arrive in that order, T goes out with its sender's bits in place of A's signal, until A comes again. The alternative is to take only the unrouted bits from the incoming frame.
 
 ## Rules that must always hold
 1. A rescaled value is the exact result, rounded once, half to even.
@@ -13,6 +17,7 @@
 6. Every signal of an incoming frame reaches the field that its row names.
 7. The routing table's file is never changed.
 8. A table is made from the whole of its file. No row is lost, misread or made up.
+9. A refusal names every line that can't be read and every other row that's at fault, and blames no sound one.
 
 ## Other rules
 - A row may route between two frames of one bus, or between two fields of one frame.
