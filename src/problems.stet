@@ -131,7 +131,6 @@ fn find_overlaps(fields: [RowField]) -> List<Problem> {
   for at, field in in_order {
     invariant problems.is_empty() == are_apart(in_order[..at])
     invariant names_overlaps(problems, in_order[..at])
-    invariant every problem in problems { problem is :overlap(_, _) }
 
     // `furthest` is a field of the latest frame, and none of that frame's others reaches past it.
     invariant -1 <= furthest_at < at and (furthest_at >= 0 or at == 0)

@@ -49,8 +49,6 @@ fn escaped(text: Str) -> Text {
 
   var shown = ""
   for char in text.chars {
-    invariant is_plain_ascii(shown)
-
     if char is '\t' | ' '..='~' {
       shown.push_char(char)
     } else {

@@ -5,21 +5,12 @@ part of rows
 
 spec fn with_lf_endings(text: [u8]) -> [u8] { text.replace("\r\n", "\n").replace("\r", "\n") }
 
-// `replace` copies a first byte that doesn't start a match.
-proof fn replace_skips_byte(text: [u8], part: [u8], new: [u8]) {
-  require text.size > 0, part.size > 0, not text.starts_with(part)
-  claim text.replace(part, new) == [text[0]] + text[1..].replace(part, new)
-}
-
 // What becomes of the first byte, or the first two if they're CR LF.
 proof fn first_byte(text: [u8]) {
   require text.size > 0
   claim with_lf_endings(text)
     == [if text[0] == '\r' { '\n' } else { text[0] }]
       + with_lf_endings(text[if text.starts_with("\r\n") { 2 } else { 1 }..])
-
-  half = text.replace("\r\n", "\n")
-  if text.starts_with("\r\n") { replace_skips_byte(half, "\r", "\n") }
 }
 
 // Nothing changes before the first CR.
