@@ -63,7 +63,7 @@ For every table, frame and value:
 - `route` returns each of the incoming frame's targets exactly once, in the order in which that frame's rows first name them, and each holds all of its signals from that frame. So every signal reaches the field that its row in the file names.
 - In every frame, the bits outside those signals' fields stay as the gateway last saw or packed them.
 - No table's text and no incoming frame can make the package overflow, panic or loop forever, short of running out of memory.
-- The message for an unreadable line is printable ASCII and tabs, whatever is in the file.
+- A `Malformed`, which quotes an unreadable line, prints as nothing but printable ASCII and tabs.
 
 The compiler also checks that `load` changes no file. The `must be proved` line in gateway.stet binds every file in src/, so `stet prove` refuses a claim there that's only tested. test/must_be_proved.sh checks that it still does.
 
@@ -77,5 +77,5 @@ The compiler also checks that `load` changes no file. The `must be proved` line 
 ## What's only tested
 - That the handle's `read` returns the whole file, or fails if the disk does or the file is over the handle's size limit.
 - The order of a refusal's problems, that none is listed twice, and which word of an unreadable line it quotes.
-- That `FrameId.body` and `FrameId.drive` make the id that they're given, and how frames and refusals print.
+- That `FrameId.body` and `FrameId.drive` make the id that they're given, and the rest of how frames and refusals print.
 - Size. test/largest.stet loads a file of 262,144 rows and routes every body frame through it, and has it refused for one overlap in its last row. By hand, a table of 4 million rows loaded in about 3 seconds and 1.7 GB, and the demo's table routed about 8 million frames a second.
