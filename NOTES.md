@@ -1,15 +1,11 @@
 # Notes
 
 ## Open questions
-- **May two rows read the same source field?** SPEC.md refuses a table in which "any fields" overlap, so this is refused too, and one signal can't be sent to two places. Allowing it would do no harm to any frame.
-- **Can an offset be a fraction?** It's taken to be a whole number of the target's steps, added before rounding. So a conversion such as °F to °C in whole degrees, whose offset is -160/9, can't be written exactly.
-- **Should a file that was cut short be refused?** It loads if the cut is between rows, in a comment or in an offset. A last offset of `-40` that's cut to `-4` puts every value out by 36, and an empty file routes nothing. Requiring a final line ending would catch the offset, but refuse many files that were typed by hand. Only a last line such as `end` would catch them all, and every table would need one.
 - **Should a comment be refused if it holds another kind of line break?** Only LF and CR end a line. A row that follows U+2028, U+0085, a vertical tab or a form feed in a comment is part of that comment, though some editors show it on its own line. So it's silently not routed. The alternative is to refuse those characters in comments.
-- **What should a target carry for a signal that hasn't arrived?** It's sent at once, with zeros in that field unless the host has called `remember`, and a receiver can't tell those from a real reading. The alternative is to hold the target back until all of its sources have arrived.
 - **When a target frame itself arrives, should its routed fields keep their signals?** The incoming bits replace them. So if A and B fill T, and A, T and B arrive in that order, T goes out with its sender's bits in place of A's signal, until A comes again. The alternative is to take only the unrouted bits from the incoming frame.
 
 ## Rules that must always hold
-1. A rescaled value is the exact result, rounded once, half to even.
+1. A rescaled value is the exact result, fractional offset included, rounded once, half to even.
 2. A value that's too large or too small for its field stops at the nearer end. It never wraps.
 3. A value that fits a field is read back as it was packed.
 4. Routing never changes a bit of a target frame outside the routed fields.
@@ -20,6 +16,9 @@
 9. A refusal names every line that can't be read and every other row that's at fault, and blames no sound one.
 
 ## Other rules
+- Decided by the owner: two rows that read overlapping source fields refuse the table, so one signal can't be sent to two places.
+- Decided by the owner: a table has no end marker. Getting the file there whole is the host's job.
+- Decided by the owner: a target isn't held back for sources that haven't arrived, since one silent sender would then block the others' signals.
 - A row may route between two frames of one bus, or between two fields of one frame.
 - A frame that the gateway packs is never routed onward. Nothing is lost by that, since no target field can also be a source.
 - An incoming frame replaces all that the gateway remembered of it, including any fields that rows fill.
@@ -29,6 +28,7 @@
 - A table with no rows is accepted. Signals' names are only labels, and may repeat.
 - A refusal lists the unreadable lines, each with its first mistake, then the fields outside their frames, then the overlaps. Every overlapping field is named, but not every pair.
 - When a refusal is printed, anything that it quotes from the file, other than printable ASCII and tabs, is written as a code such as `\u{a0}`. `Malformed.found` has the text unescaped.
-- A scale's numbers and an offset may begin with `+`, and hex digits may be in either case.
-- A minus sign on a scale's denominator is moved to its numerator.
+- The numbers in a scale or an offset may begin with `+`, and hex digits may be in either case.
+- A minus sign on a scale's denominator is moved to its numerator. One on an offset's makes the line unreadable.
+- A scale or an offset needn't be in lowest terms, and its `Route` keeps it unreduced.
 - Lines may end in LF, CR LF or CR, and the file may begin with a byte-order mark, or two. Bytes that aren't UTF-8 are accepted in comments and names, and read as U+FFFD.
