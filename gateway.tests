@@ -56,6 +56,48 @@ test "a frame that's both a source and a target keeps what its sender put in it"
   expect shown(bridge.route(filled(engine, 0x11))) == ["body:0x20 1177777777777777"]
 }
 
+const two_signals = """
+  coolant  drive:1  0  u8  ->  body:9  0  u8  1  0
+  speed    drive:2  0  u8  ->  body:9  8  u8  1  0
+  """
+
+const coolant = FrameId.drive(1)
+const speed = FrameId.drive(2)
+const gauges = FrameId.body(9)
+
+// A frame that starts with these bytes, and then has zeros.
+fn padded(id: FrameId, start: [u8]) -> Frame {
+  Frame.new(id, concat([start, List.filled(id.bus.payload_size - start.size, u8(0))]))
+}
+
+test "a routed signal stays when its target frame arrives, until `remember` replaces it" {
+  var bridge = Gateway.new(Table.parse(two_signals))
+  _ = bridge.route(padded(coolant, [0x5a]))
+  expect bridge.route(padded(gauges, [0x00, 0x00, 0x77])).is_empty()
+  expect bridge.latest(gauges) == padded(gauges, [0x5a, 0x00, 0x77])
+  expect bridge.route(padded(speed, [0x32])) == [padded(gauges, [0x5a, 0x32, 0x77])]
+
+  bridge.remember(padded(gauges, [0x11, 0x22, 0x33]))
+  expect bridge.latest(gauges) == padded(gauges, [0x11, 0x22, 0x33])
+  _ = bridge.route(padded(gauges, [0xaa, 0xbb, 0xcc]))
+  expect bridge.latest(gauges) == padded(gauges, [0x11, 0x22, 0xcc])
+}
+
+test "a field takes the arriving bits until its source is routed, and not just remembered" {
+  var bridge = Gateway.new(Table.parse(two_signals))
+  bridge.remember(padded(coolant, [0x5a]))
+  _ = bridge.route(padded(gauges, [0xff, 0xff, 0x77]))
+  expect bridge.route(padded(speed, [0x00])) == [padded(gauges, [0xff, 0x00, 0x77])]
+  _ = bridge.route(padded(gauges, [0xee, 0xee, 0x78]))
+  expect bridge.latest(gauges) == padded(gauges, [0xee, 0x00, 0x78])
+}
+
+test "a frame that's its own target keeps other sources' signals, and gets its own" {
+  var bridge = Gateway.new(Table.parse("{two_signals}\necho body:9 16 u4 -> body:9 20 u4 1 0"))
+  _ = bridge.route(padded(coolant, [0x5a]))
+  expect bridge.route(padded(gauges, [0x00, 0x44, 0xf7])) == [padded(gauges, [0x5a, 0x44, 0x77])]
+}
+
 test "a table is loaded through a read-only handle, whatever its comments' encoding" {
   folder = fake_folder()
   folder.save("routes.txt", concat([
