@@ -229,12 +229,28 @@ fn plain_write(edit payload: List<u8>, field: Field, number: i128) {
   }
 }
 
-test "it routes as the plain model does" (rows: [Row], traffic: [(Node, [u8; 32])]) {
+type Call = route | remember
+
+test "it routes as the plain model does" (rows: [Row], traffic: [(Call, Node, [u8; 32])]) {
   routes = sound_routes(rows)
   var bridge = Gateway.new(Table.new(routes)), payloads = Map<FrameId, List<u8>>()
-  for (node, bytes) in traffic {
+  var filled_places = Set<Place>()
+  for (call, node, bytes) in traffic {
     payload = bytes[..node.id().bus.payload_size]
-    payloads[node.id()] = copy payload
+    if call is :remember {
+      payloads[node.id()] = copy payload
+      bridge.remember(Frame.new(node.id(), payload))
+      continue
+    }
+
+    var contents = copy payload
+    for place in filled_places {
+      if place.frame != node.id() { continue }
+      earlier = payloads.get(place.frame) else panic("a row has filled this frame")
+      plain_write(edit contents, place.field, plain_read(earlier, place.field))
+    }
+
+    payloads[node.id()] = contents
     var targets = List<FrameId>()
     for route in routes {
       if route.source.frame != node.id() { continue }
@@ -246,11 +262,13 @@ test "it routes as the plain model does" (rows: [Row], traffic: [(Node, [u8; 32]
       id = route.target.frame
       edit target = payloads.get_or_insert(id, List.filled(id.bus.payload_size, u8(0)))
       plain_write(edit target, route.target.field, rounded)
+      filled_places.add(route.target)
       targets.push_unique(id)
     }
 
     sent = bridge.route(Frame.new(node.id(), payload))
     expect sent.map(frame => frame.id) == targets
     for frame in sent { expect payloads.get(frame.id) == frame.payload() }
+    for id, expected in payloads { expect bridge.latest(id).payload() == expected }
   }
 }

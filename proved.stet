@@ -44,3 +44,18 @@ pub fn any_field_that_fits_is_safe(edit frame: Frame, field: Field, value: i128)
     _ = frame.unpack(field)
   }
 }
+
+// A receiver never gets another sender's filler in place of a signal. Once a frame has been routed,
+// its signals stay in their targets, whichever other frames arrive and however many.
+pub fn signals_outlast_other_traffic(edit bridge: Gateway, source: Frame, traffic: [Frame]) {
+  claim every route in (old bridge).table.routes {
+    if route.source.frame == source.id {
+      route.is_delivered(source, bridge.latest(route.target.frame))
+    }
+  }
+
+  _ = bridge.route(source)
+  for frame in traffic {
+    if frame.id != source.id { _ = bridge.route(frame) }
+  }
+}
