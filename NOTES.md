@@ -2,7 +2,6 @@
 
 ## Open questions
 - **Should a comment be refused if it holds another kind of line break?** Only LF and CR end a line. A row that follows U+2028, U+0085, a vertical tab or a form feed in a comment is part of that comment, though some editors show it on its own line. So it's silently not routed. The alternative is to refuse those characters in comments.
-- **When a target frame itself arrives, should its routed fields keep their signals?** The incoming bits replace them. So if A and B fill T, and A, T and B arrive in that order, T goes out with its sender's bits in place of A's signal, until A comes again. The alternative is to take only the unrouted bits from the incoming frame.
 
 ## Rules that must always hold
 1. A rescaled value is the exact result, fractional offset included, rounded once, half to even.
@@ -14,6 +13,7 @@
 7. The routing table's file is never changed.
 8. A table is made from the whole of its file. No row is lost, misread or made up.
 9. A refusal names every line that can't be read and every other row that's at fault, and blames no sound one.
+10. Once a row has filled its field, only that row's source frame or `remember` changes that field.
 
 ## Other rules
 - Decided by the owner: two rows that read overlapping source fields refuse the table, so one signal can't be sent to two places.
@@ -21,8 +21,7 @@
 - Decided by the owner: a target isn't held back for sources that haven't arrived, since one silent sender would then block the others' signals.
 - A row may route between two frames of one bus, or between two fields of one frame.
 - A frame that the gateway packs is never routed onward. Nothing is lost by that, since no target field can also be a source.
-- An incoming frame replaces all that the gateway remembered of it, including any fields that rows fill.
-- A target is returned every time that one of its sources arrives, even if it hasn't changed. Its fields from sources that haven't arrived yet keep their starting contents.
+- A target is returned every time that one of its sources arrives, even if it hasn't changed. Its fields from sources that haven't arrived yet keep what the target last arrived with or was given by `remember`, or else are zeros.
 - Targets are returned in the order in which the incoming frame's rows first name them. A frame that no row reads returns nothing, and isn't an error.
 - `route` doesn't say that a value saturated. A logger can compare `route.scale.apply(value)` with `route.translate(value)`.
 - A table with no rows is accepted. Signals' names are only labels, and may repeat.

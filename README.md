@@ -26,8 +26,8 @@ Print a refusal as this does, or go through its `problems`. If it's logged, or l
 | `load(handle)`, `load(folder, name)` | Reads a table through a read-only handle. It fails with `io.Error`, or with `Refused`, whose `problems` give the lines at fault. |
 | `Table.parse(text)`, `Table.new(routes)` | Make a table from text or from `Route`s, with the same checks. |
 | `Frame.new(id, payload)` | Makes a frame, or fails with `WrongSize`. `payload()` gives its bytes back. |
-| `bridge.route(frame)` | Returns each target frame that this frame's signals go to. |
-| `bridge.remember(frame)`, `bridge.latest(id)` | Set and get a frame's contents. Bits that no row fills keep what was last routed or remembered, and start as zeros. |
+| `bridge.route(frame)` | Returns each target frame that this frame's signals go to. If the frame is itself a target, the fields that rows have already filled keep their contents for the life of the gateway, and its other bits are stored as they arrive. |
+| `bridge.remember(frame)`, `bridge.latest(id)` | Set and get a frame's contents. Bits that no row has filled keep what was last routed or remembered, and start as zeros. `remember` sets every bit, and doesn't change which fields count as filled. |
 | `table.translate(source, edit target)` | Packs one target, for a host that keeps the frames itself. `table.targets_of(id)` lists them. |
 | `table.routes_from(id)` | Lists the rows that read a frame, as for a log. |
 | `frame.unpack(field)`, `frame.pack(field, value)` | Read and write one field. They panic unless `field.fits(bus)`, which holds for every field of a table. |
@@ -61,7 +61,8 @@ For every table, frame and value:
 - A value outside the target's range becomes the nearer end of that range. A rising source never makes the target fall, or rise if the scale is negative.
 - A value that fits a field is unpacked as it was packed, and is stored in the bits described above.
 - `route` returns each of the incoming frame's targets exactly once, in the order in which that frame's rows first name them, and each holds all of its signals from that frame. So every signal reaches the field that its row in the file names.
-- In every frame, the bits outside those signals' fields stay as the gateway last saw or packed them.
+- Once a row has filled its field, only that row's source frame or `remember` changes that field, even if the field's own frame arrives. A field counts as filled just when its row's source frame has been given to that gateway's `route`.
+- The incoming frame's other bits are stored as they arrive. In every other frame, the bits outside that frame's signals stay as they were.
 - No table's text and no incoming frame can make the package overflow, panic or loop forever, short of running out of memory.
 - A `Malformed`, which quotes an unreadable line, prints as nothing but printable ASCII and tabs.
 

@@ -17,6 +17,7 @@ import ./src/route
 import ./src/routing
 import ./src/rows
 import ./src/scale
+import ./src/slots { Slots, mark_filled, slot_for }
 
 pub type Value = format.Value
 pub type Width = format.Width
@@ -80,42 +81,70 @@ pub fn load(handle: grants.Readable, name: Str = ".") -> Table fails io.Error | 
 
 // Routes frames by a table. Several source frames may fill one target, so it remembers the latest
 // contents of every frame, whether it was given them or packed them itself.
-pub type Gateway { pub readonly table: Table, frames: Map<FrameId, Frame> }
-  claim every id, frame in @frames { frame.id == id }
+pub type Gateway { pub readonly table: Table, slots: Slots }
+  claim every id, slot in @slots { slot.frame.id == id }
+
+  // A slot lists just the fields whose rows' source frames have been routed.
+  claim every id: FrameId {
+    every field: Field {
+      (@slots.get(id) is some(slot) and slot.filled.has(field)) == any route in @table.routes {
+        @has_routed(route.source.frame) and route.target.frame == id and route.target.field == field
+      }
+    }
+  }
 
 pub fn Gateway.new(take table: Table) -> Gateway {
   claim identical(result.table, old table)
-  claim every id: FrameId { result.latest(id) == Frame.zeros(id) }
+  claim every id: FrameId {
+    result.latest(id) == Frame.zeros(id) and not result.has_routed(id)
+  }
 
-  Gateway { table, frames: Map() }
+  Gateway { table, slots: Map() }
 }
 
 // A frame that it has never seen or packed is all zeros.
 pub fn Gateway.latest(self, id: FrameId) -> Frame {
   claim result.id == id
 
-  @frames.get(id) else Frame.zeros(id)
+  @slots.get(id)?.frame else Frame.zeros(id)
 }
 
-// Sets a frame's contents without routing it, as for a target whose spare bits should be ones.
+// Sets every bit of a frame without routing it, as for a target whose spare bits should be ones.
+// That doesn't change which fields count as filled.
 pub fn Gateway.remember(edit self, frame: Frame) {
   claim identical(@table, old @table)
   claim every id: FrameId {
     @latest(id) == if id == frame.id { frame } else { (old self).latest(id) }
   }
 
-  @frames[frame.id] = frame
+  claim every id: FrameId { @has_routed(id) == (old self).has_routed(id) }
+
+  slot_for(edit @slots, frame.id).frame = frame
 }
 
 // Returns the frames to send for an incoming one: each target that its signals go to, once, in the
 // order in which the table first names them. There are none if no row reads this frame.
+// If the incoming frame is itself a target, the fields that rows have filled keep their contents.
 pub fn Gateway.route(edit self, incoming: Frame) -> List<Frame> {
   claim identical(@table, old @table)
   claim result.map(target => target.id) == @table.targets_of(incoming.id)
   claim every target in result { @has_packed(incoming, target) }
   claim @keeps_other_bits(old self, incoming)
+  claim every id: FrameId {
+    @has_routed(id) == (id == incoming.id or (old self).has_routed(id))
+  }
 
-  @remember(incoming)
+  // Of all the frames that can arrive, only a row's own source changes a field that it has filled.
+  claim every route in @table.routes {
+    if (old self).has_routed(route.source.frame) and route.source.frame != incoming.id {
+      (id, field) = (route.target.frame, route.target.field)
+      every position in field.start..field.start + field.format.width {
+        @latest(id).bit(position) == (old self).latest(id).bit(position)
+      }
+    }
+  }
+
+  @receive(incoming)
   var outgoing = List<Frame>()
   for id in @table.targets_of(incoming.id) {
     var target = @latest(id)
@@ -127,15 +156,56 @@ pub fn Gateway.route(edit self, incoming: Frame) -> List<Frame> {
   outgoing
 }
 
+// Stores the incoming frame, apart from its filled fields. From now on, the fields that its own
+// rows fill count as filled too.
+fn Gateway.receive(edit self, incoming: Frame) {
+  claim identical(@table, old @table)
+  claim every id: FrameId {
+    @has_routed(id) == (id == incoming.id or (old self).has_routed(id))
+      and (id == incoming.id or @latest(id) == (old self).latest(id))
+  }
+
+  claim every position: Int {
+    is_kept = (old self).is_filled(incoming.id, position)
+    @latest(incoming.id).bit(position)
+      == (if is_kept { (old self).latest(incoming.id) } else { incoming }).bit(position)
+  }
+
+  edit slot = slot_for(edit @slots, incoming.id)
+  slot.merge(incoming)
+  if slot.is_routed { return }
+
+  slot.is_routed = true
+  mark_filled(edit @slots, @table.routes_from(incoming.id))
+}
+
+// Whether this frame has ever been given to `route`.
+pub spec fn Gateway.has_routed(self, id: FrameId) -> Bool { @slots.get(id)?.is_routed else false }
+
+// Whether this bit is in a field that its row has filled.
+pub spec fn Gateway.is_filled(self, id: FrameId, position: Int) -> Bool {
+  any route in @table.routes {
+    @has_routed(route.source.frame)
+      and route.target.frame == id
+      and route.target.field.covers(position)
+  }
+}
+
 // The target holds its signals from the incoming frame, and is what the gateway remembers.
 pub spec fn Gateway.has_packed(self, incoming: Frame, target: Frame) -> Bool {
   @table.has_delivered(incoming, target) and target == @latest(target.id)
 }
 
-// Apart from the fields that the incoming frame fills, every frame is as it was last seen.
+// Apart from the fields that the incoming frame fills, every bit is as it was, unless it's a bit of
+// that frame which no row has filled. Then it's as it arrived.
 pub spec fn Gateway.keeps_other_bits(self, before: Gateway, incoming: Frame) -> Bool {
   every id: FrameId {
-    last_seen = if id == incoming.id { incoming } else { before.latest(id) }
-    @table.keeps_other_bits(incoming.id, last_seen, @latest(id))
+    every position: Int {
+      has_arrived = id == incoming.id and not before.is_filled(id, position)
+      last_seen = if has_arrived { incoming } else { before.latest(id) }
+      @latest(id).bit(position) == last_seen.bit(position) or any route in @table.routes {
+        route.joins(incoming.id, id) and route.target.field.covers(position)
+      }
+    }
   }
 }

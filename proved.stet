@@ -56,6 +56,13 @@ pub fn signals_outlast_other_traffic(edit bridge: Gateway, source: Frame, traffi
 
   _ = bridge.route(source)
   for frame in traffic {
+    invariant identical(bridge.table, (old bridge).table) and bridge.has_routed(source.id)
+    invariant every route in bridge.table.routes {
+      if route.source.frame == source.id {
+        route.is_delivered(source, bridge.latest(route.target.frame))
+      }
+    }
+
     if frame.id != source.id { _ = bridge.route(frame) }
   }
 }

@@ -41,6 +41,12 @@ fn main() {
     if sent.size != 1 or sent[0].payload().le16(19) != u16(half) {
       panic("{incoming} was routed as {sent}")
     }
+
+    // The target's own sender then sets every bit, which leaves the signals as they were.
+    target = FrameId.drive(u16(number))
+    _ = bridge.route(Frame.new(target, [0xff; 32]))
+    kept = bridge.latest(target)
+    if kept.payload().le32(19) != 0xffff_0000 + u32(half) { panic("{sent} became {kept}") }
   }
 
   late = problems_in_file(text + "s body:0 15 u1 -> drive:0 0 u1 1 0")
