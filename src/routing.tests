@@ -1,6 +1,7 @@
 import ./format { Format }
 import ./frame { Field }
 import ./route { Place }
+import ./rows { Malformed }
 import ./scale { Scale }
 
 fn byte_of(frame: FrameId, start: Size) -> Place {
@@ -139,4 +140,25 @@ test "whatever is in a file, its refusal is plain ASCII with a line for each pro
   report = report_on(text)
   expect report.count("\n") == problems_of(text).size
   expect report.bytes.all(byte => byte is '\t' | '\n' | ' '..='~')
+}
+
+const coolant = "coolant  drive:1  0  u8  ->  body:9  0  u8  1  0"
+const speed = "speed    drive:2  0  u8  ->  body:9  8  u8  1  0"
+
+test "a row can't vanish into a comment through another kind of line break" {
+  (line_break, code) = each(
+    ("\u{b}", `\u{b}`),
+    ("\u{c}", `\u{c}`),
+    ("\u{85}", `\u{85}`),
+    ("\u{2028}", `\u{2028}`),
+    ("\u{2029}", `\u{2029}`),
+  )
+
+  text = "# engine{line_break}{coolant}"
+  expect problems_of(text) is [:malformed(Malformed { line: 1, .. })]
+  expect report_on(text).contains(code)
+}
+
+test "a comment that ends in such a line break refuses its line alone" {
+  expect problems_of("{coolant}\n{speed} # note\u{2029}") is [:malformed(Malformed { line: 2, .. })]
 }
