@@ -45,6 +45,16 @@ pub spec fn row_positions(lines: [List<u8>]) -> List<Int> {
 
 pub spec fn row_on(line: [u8]) -> [u8] { line.cut('#').0.trim() }
 
+// Whether the line's comment has a character at which some editors start a new line.
+pub spec fn has_break_in_comment(line: [u8]) -> Bool {
+  comment = line.cut('#').1 else return false
+  comment.contains("\u{b}")
+    or comment.contains("\u{c}")
+    or comment.contains("\u{85}")
+    or comment.contains("\u{2028}")
+    or comment.contains("\u{2029}")
+}
+
 // The words are SIGNAL FRAME BIT TYPE -> FRAME BIT TYPE SCALE OFFSET.
 pub spec fn spells_route(words: [List<u8>], route: Route) -> Bool {
   words.size == 10

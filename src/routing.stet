@@ -3,7 +3,9 @@
 must not panic
 
 import ./frame { Frame, FrameId }
-import ./grammar { lines_of, spells_readable_routes, spells_table, unreadable_lines }
+import ./grammar {
+  has_break_in_comment, lines_of, spells_readable_routes, spells_table, unreadable_lines,
+}
 import ./problems { Problem, is_sound, names_faults }
 import ./route { Route }
 import ./rows
@@ -53,6 +55,11 @@ pub fn Table.new(routes: [Route]) -> Table fails Refused {
 pub fn Table.parse(text: Str) -> Table fails Refused {
   // No row is lost, misread or made up. Like any Table, the result is sound.
   claim if succeeds { spells_table(text, result.routes) }
+
+  // Nor does any comment hold what an editor could show as a row on a line of its own.
+  claim if succeeds {
+    every line in lines_of(text) { not has_break_in_comment(line) }
+  }
 
   // A well-formed table with no fault is never refused.
   claim every wanted: List<Route> {

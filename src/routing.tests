@@ -162,3 +162,17 @@ test "a row can't vanish into a comment through another kind of line break" {
 test "a comment that ends in such a line break refuses its line alone" {
   expect problems_of("{coolant}\n{speed} # note\u{2029}") is [:malformed(Malformed { line: 2, .. })]
 }
+
+test "a comment refuses its line just when it holds a line break, wherever that is" (
+  before: Text,
+  after: Text,
+) {
+  odd = each("", "\u{b}", "\u{c}", "\u{85}", "\u{2028}", "\u{2029}", "\u{145}\u{2027}\u{202a}")
+  comment = "{before}{odd}{after}".replace("\n", "").replace("\r", "")
+  problems = problems_of("{coolant}\n{each("", speed)}#{comment}\n")
+  if comment.char_list().any(char => Int(char) is 0xb | 0xc | 0x85 | 0x2028 | 0x2029) {
+    expect problems is [:malformed(Malformed { line: 2, .. })]
+  } else {
+    expect problems.is_empty()
+  }
+}
