@@ -1,7 +1,7 @@
 # Notes
 
 ## Open questions
-- **Should a comment be refused if it holds another kind of line break?** Only LF and CR end a line. A row that follows U+2028, U+0085, a vertical tab or a form feed in a comment is part of that comment, though some editors show it on its own line. So it's silently not routed. The alternative is to refuse those characters in comments.
+None.
 
 ## Rules that must always hold
 1. A rescaled value is the exact result, fractional offset included, rounded once, half to even.
@@ -14,6 +14,7 @@
 8. A table is made from the whole of its file. No row is lost, misread or made up.
 9. A refusal names every line that can't be read and every other row that's at fault, and blames no sound one.
 10. Once a row has filled its field, only that row's source frame or `remember` changes that field.
+11. No row is silently lost in a comment through U+000B, U+000C, U+0085, U+2028 or U+2029.
 
 ## Other rules
 - Decided by the owner: two rows that read overlapping source fields refuse the table, so one signal can't be sent to two places.
@@ -26,6 +27,8 @@
 - `route` doesn't say that a value saturated. A logger can compare `route.scale.apply(value)` with `route.translate(value)`.
 - A table with no rows is accepted. Signals' names are only labels, and may repeat.
 - A refusal lists the unreadable lines, each with its first mistake, then the fields outside their frames, then the overlaps. Every overlapping field is named, but not every pair.
+- A line break in a comment counts as coming after any mistake in the row's words, and the refusal quotes the first one. Like any unreadable line, its row isn't checked for overlaps or against its frame's size.
+- Outside a comment, a form feed counts as a space, and U+000B, U+0085, U+2028 and U+2029 are part of a word.
 - When a refusal is printed, anything that it quotes from the file, other than printable ASCII and tabs, is written as a code such as `\u{a0}`. `Malformed.found` has the text unescaped.
 - The numbers in a scale or an offset may begin with `+`, and hex digits may be in either case.
 - A minus sign on a scale's denominator is moved to its numerator. One on an offset's makes the line unreadable.

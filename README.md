@@ -48,6 +48,7 @@ Each line is a row, with spaces or tabs between its words. A `#` starts a commen
 - A frame's number is in decimal, or in hex after `0x`.
 - A type is `u1` to `u64`, or `i1` to `i64` in two's complement.
 - The target gets source × scale + offset. A scale is `n` or `n/d`, in signed 64-bit integers. `d` can't be 0, and if it's negative, neither number can be -2^63. An offset is a whole number from -2^63 to 2^64 - 1.
+- A line can't be read if its comment holds U+000B, U+000C, U+0085, U+2028 or U+2029. Some editors start a new line at those, but here only LF, CR LF and CR do.
 
 The whole table is refused if a line can't be read, a field points outside its frame, or any two fields of one frame overlap, whether they're sources or targets.
 
@@ -55,6 +56,7 @@ The whole table is refused if a line can't be read, a field points outside its f
 For every table, frame and value:
 - `load` asks once for the whole of the named file, with no size limit of its own. It fails with `io.Error` exactly when that read fails.
 - A table from `load` or `Table.parse` has one route for each row of the text, in order, with that row's line number, name, fields, scale and offset. No row is lost, misread or made up, so a line that can't be read refuses the table.
+- No table is accepted if a comment holds one of those five characters, so no row can hide behind one.
 - `load` and `Table.parse` accept every well-formed table whose fields neither overlap nor point outside a frame, and `Table.new` accepts every such list of routes. No other `Table` exists.
 - A refusal's `problems` name each line that can't be read and, in the other rows, each field that points outside its frame or overlaps another. They blame no other line or field, and each pair that they list does overlap.
 - A rescaled value is the exact result, offset included, rounded once, half to even.
@@ -77,6 +79,6 @@ The compiler also checks that `load` changes no file. The `must be proved` line 
 
 ## What's only tested
 - That the handle's `read` returns the whole file, or fails if the disk does or the file is over the handle's size limit.
-- The order of a refusal's problems, that none is listed twice, and which word of an unreadable line it quotes.
+- The order of a refusal's problems, that none is listed twice, and which word or character of an unreadable line it quotes.
 - That `FrameId.body` and `FrameId.drive` make the id that they're given, and the rest of how frames and refusals print.
 - Size. test/largest.stet loads a file of 262,144 rows and routes every body frame through it, and has it refused for one overlap in its last row. By hand, a table of 4 million rows loaded in about 3 seconds and 1.7 GB, and the demo's table routed about 8 million frames a second.

@@ -16,38 +16,47 @@ pub spec fn spells_table(text: [u8], routes: [Route]) -> Bool {
 pub spec fn spells_routes(lines: [List<u8>], routes: [Route]) -> Bool {
   positions = row_positions(lines)
   routes.size == positions.size and every k, at in positions {
-    routes[k].line == at + 1 and spells_route(row_on(lines[at]).word_list(), routes[k])
+    routes[k].line == at + 1 and spells_line(lines[at], routes[k])
   }
 }
 
 // Whether some route is spelled on this line.
 pub spec fn is_readable(line: [u8]) -> Bool {
-  any route: Route { spells_route(row_on(line).word_list(), route) }
+  any route: Route { spells_line(line, route) }
 }
 
 // Like `spells_routes`, but it passes over the rows that can't be read.
 pub spec fn spells_readable_routes(lines: [List<u8>], routes: [Route]) -> Bool {
   positions = row_positions(lines).filter(at => is_readable(lines[at]))
   routes.size == positions.size and every k, at in positions {
-    routes[k].line == at + 1 and spells_route(row_on(lines[at]).word_list(), routes[k])
+    routes[k].line == at + 1 and spells_line(lines[at], routes[k])
   }
 }
 
-// The numbers of the lines that have a row which can't be read, in order.
+// The numbers of the lines that can't be read, in order.
 pub spec fn unreadable_lines(lines: [List<u8>]) -> List<Int> {
   row_positions(lines).filter(at => not is_readable(lines[at])).map(at => at + 1)
 }
 
-// The positions of the lines that have more on them than spaces and a comment.
 pub spec fn row_positions(lines: [List<u8>]) -> List<Int> {
-  range_list(0, lines.size).filter(at => row_on(lines[at]).size > 0)
+  range_list(0, lines.size).filter(at => may_have_row(lines[at]))
+}
+
+// Whether the line has more on it than spaces and a comment, or a comment that could hide a row.
+pub spec fn may_have_row(line: [u8]) -> Bool { row_on(line).size > 0 or has_break_in_comment(line) }
+
+pub spec fn spells_line(line: [u8], route: Route) -> Bool {
+  spells_route(row_on(line).word_list(), route) and not has_break_in_comment(line)
 }
 
 pub spec fn row_on(line: [u8]) -> [u8] { line.cut('#').0.trim() }
 
-// Whether the line's comment has a character at which some editors start a new line.
 pub spec fn has_break_in_comment(line: [u8]) -> Bool {
-  comment = line.cut('#').1 else return false
+  line.cut('#').1 is some(comment) and has_line_break(comment)
+}
+
+// Whether the comment has a character at which some editors start a new line.
+pub spec fn has_line_break(comment: [u8]) -> Bool {
   comment.contains("\u{b}")
     or comment.contains("\u{c}")
     or comment.contains("\u{85}")

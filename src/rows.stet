@@ -12,12 +12,12 @@ import ./frame { Bus, Field, FrameId }
 import ./grammar {
   row_on, row_positions, spells_routes, spells_table, lines_of, split_lines, unmarked,
   spells_format, spells_frame, spells_place, spells_ratio, spells_route, is_readable,
-  spells_readable_routes, unreadable_lines,
+  spells_readable_routes, unreadable_lines, has_line_break, may_have_row, spells_line,
 }
 import ./route { Place, Route }
 import ./scale { Denominator, Scale }
 
-// What couldn't be read, which is either a whole row or one of its words.
+// What couldn't be read, which is a whole row, one of its words or a character in its comment.
 pub table Expected | description: Str {
   row              | "a row of the form SIGNAL FRAME BIT TYPE -> FRAME BIT TYPE SCALE OFFSET"
   frame            | "a frame from body:0 to body:0xffff, or from drive:0 to drive:0xffff"
@@ -25,6 +25,7 @@ pub table Expected | description: Str {
   format           | "a type from u1 to u64, or from i1 to i64"
   scale            | "a scale such as 3 or -5/9, of signed 64-bit integers and with no 0 after the /"
   offset           | "a whole offset that fits in 64 bits"
+  comment          | "plain text in a comment, where a line break could hide a row"
 }
 
 pub data Malformed { line: Size, expected: Expected, found: Text }
@@ -73,11 +74,11 @@ pub fn parse(text: Str) -> (List<Route>, List<Malformed>) {
   spec lines = lines_of(text)
   var routes = List<Route>(), mistakes = List<Malformed>()
   for index, line in plain.lines() {
-    spec done = range_list(0, index).filter(at => row_on(lines[at]).size > 0)
+    spec done = range_list(0, index).filter(at => may_have_row(lines[at]))
     spec read = done.filter(at => is_readable(lines[at]))
 
     invariant routes.size == read.size and every k, at in read {
-      routes[k].line == at + 1 and spells_route(row_on(lines[at]).word_list(), routes[k])
+      routes[k].line == at + 1 and spells_line(lines[at], routes[k])
     }
 
     invariant mistakes.map(mistake => Int(mistake.line))
@@ -86,7 +87,7 @@ pub fn parse(text: Str) -> (List<Route>, List<Malformed>) {
     invariant routes.size + mistakes.size == done.size
     invariant if mistakes.is_empty() {
       every k, at in done {
-        routes[k].line == at + 1 and spells_route(row_on(lines[at]).word_list(), routes[k])
+        routes[k].line == at + 1 and spells_line(lines[at], routes[k])
       }
     }
 
@@ -94,24 +95,22 @@ pub fn parse(text: Str) -> (List<Route>, List<Malformed>) {
       if spells_routes(lines, wanted) { mistakes.is_empty() and routes.is_prefix_of(wanted) }
     }
 
-    row = line.cut('#').0.trim()
-    if row.is_empty() { continue }
-    prove row == row_on(lines[index])
+    prove line == lines[index]
     proof next_row(lines, index)
     prove every wanted: List<Route> {
-      if spells_routes(lines, wanted) {
+      if spells_routes(lines, wanted) and may_have_row(lines[index]) {
         routes.size < wanted.size
           and wanted[routes.size].line == index + 1
-          and spells_route(row.word_list(), wanted[routes.size])
+          and spells_line(lines[index], wanted[routes.size])
       }
     }
 
-    route = parse_row(row, index + 1) catch mistake {
+    parsed = parse_line(line, index + 1) catch mistake {
       mistakes.push(mistake)
       continue
     }
 
-    routes.push(route)
+    if parsed is some(route) { routes.push(route) }
   }
 
   (routes, mistakes)
@@ -127,6 +126,36 @@ fn normalize(text: Str) -> Text {
   proof same_mark(unmarked(text))
   proof same_lines(unmarked(unmarked(text)))
   plain
+}
+
+// Returns none if the line has nothing but spaces and a harmless comment.
+fn parse_line(text: Str, line: Size) -> Route? fails Malformed {
+  claim (succeeds and result is none) == not may_have_row(text)
+  claim if succeeds and result is some(route) { route.line == line and spells_line(text, route) }
+  claim every route: Route {
+    if spells_line(text, route) { succeeds and result == Route { ..route, line } }
+  }
+
+  claim if fails mistake { mistake.line == line }
+
+  (before, after) = text.cut('#')
+  row = before.trim()
+  route: Route? = if row.is_empty() { none } else { parse_row(row, line) }
+  if after is some(comment) and first_line_break(comment) is some(found) {
+    fail Malformed { line, expected: :comment, found }
+  }
+
+  route
+}
+
+// Some editors start a new line at these, so a row after one wouldn't look like part of a comment.
+const line_breaks = ["\u{b}", "\u{c}", "\u{85}", "\u{2028}", "\u{2029}"]
+
+fn first_line_break(comment: Str) -> Str? {
+  claim (result is not none) == has_line_break(comment)
+
+  if not line_breaks.any(line_break => comment.contains(line_break)) { return none }
+  line_breaks.min_by(line_break => comment.cut_text(line_break).0.size)
 }
 
 fn parse_row(row: Str, line: Size) -> Route fails Malformed {

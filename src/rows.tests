@@ -118,6 +118,29 @@ test "a mistake's message says what belongs in its place" {
   expect "{parse(row_with(at, "?")).1[0]}".starts_with("line 1 has \"?\" in place of {wanted} ")
 }
 
+test "a line is reported once, by its row's mistake or else its comment's first line break" {
+  comment = " # \u{2028}\u{b}"
+  expect parse(row_with(9, "?") + comment).1
+    == [Malformed { line: 1, expected: :offset, found: "?" }]
+
+  (routes, mistakes) = parse(each("", coolant) + comment)
+  expect routes.is_empty()
+  expect mistakes.map(mistake => "{mistake}") == [
+    `line 1 has "\u{2028}" in place of plain text in a comment, where a line break could hide a row`,
+  ]
+}
+
+test "the other line breaks aren't counted as lines" {
+  line_break = each("\u{b}", "\u{c}", "\u{85}", "\u{2028}", "\u{2029}")
+  expect parse("#{line_break}#{line_break}\njunk").1.map(mistake => mistake.line) == [1, 2]
+}
+
+test "outside a comment, a form feed is a space, and the other line breaks are part of a word" {
+  expect only_route(coolant.replace(" ", "\u{c}") + "\u{c}# note") == only_route(coolant)
+  name = "a\u{b}\u{85}\u{2028}\u{2029}b"
+  expect only_route(row_with(0, name)).signal == name
+}
+
 fn written(place: Place) -> Text { "{place.frame} {place.field.start} {place.field.format}" }
 
 fn written_row(source: Place, target: Place, scale: Scale) -> Text {

@@ -55,13 +55,13 @@ proof fn lines_drops_mark(text: Str) { claim text.lines() == unmarked(text).line
 proof fn next_row(lines: [List<u8>], index: Int) {
   require 0 <= index < lines.size
 
-  spec done = range_list(0, index).filter(at => row_on(lines[at]).size > 0)
-  claim if row_on(lines[index]).size > 0 {
+  spec done = range_list(0, index).filter(at => may_have_row(lines[at]))
+  claim if may_have_row(lines[index]) {
     done.size < row_positions(lines).size and row_positions(lines)[done.size] == index
   }
 
   range_list_join(0, index, lines.size)
   range_list_join(index, index + 1, lines.size)
   prove row_positions(lines)
-    == done + range_list(index, lines.size).filter(at => row_on(lines[at]).size > 0)
+    == done + range_list(index, lines.size).filter(at => may_have_row(lines[at]))
 }
