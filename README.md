@@ -47,7 +47,8 @@ Each line is a row, with spaces or tabs between its words. A `#` starts a commen
 
 - A frame's number is in decimal, or in hex after `0x`.
 - A type is `u1` to `u64`, or `i1` to `i64` in two's complement.
-- The target gets source × scale + offset. A scale is `n` or `n/d`, in signed 64-bit integers. `d` can't be 0, and if it's negative, neither number can be -2^63. An offset is a whole number from -2^63 to 2^64 - 1.
+- The target gets source × scale + offset. A scale is `n` or `n/d`, in signed 64-bit integers. `d` can't be 0, and if it's negative, neither number can be -2^63.
+- An offset is `n` or `n/d`, where `n` is from -2^63 to 2^64 - 1, and `d` is from 1 to 2^63 - 1. So °F to °C is `5/9 -160/9`. In code, that's `Scale { numerator: 5, denominator: 9, offset: -160, offset_denominator: 9 }`, and a whole offset needs no `offset_denominator`.
 - A line can't be read if its comment holds U+000B, U+000C, U+0085, U+2028 or U+2029. Some editors start a new line at those, but here only LF, CR LF and CR do.
 
 The whole table is refused if a line can't be read, a field points outside its frame, or any two fields of one frame overlap, whether they're sources or targets.
@@ -59,7 +60,7 @@ For every table, frame and value:
 - No table is accepted if a comment holds one of those five characters, so no row can hide behind one.
 - `load` and `Table.parse` accept every well-formed table whose fields neither overlap nor point outside a frame, and `Table.new` accepts every such list of routes. No other `Table` exists.
 - A refusal's `problems` name each line that can't be read and, in the other rows, each field that points outside its frame or overlaps another. They blame no other line or field, and each pair that they list does overlap.
-- A rescaled value is the exact result, offset included, rounded once, half to even.
+- A rescaled value is the exact result, whole or fractional offset included, rounded once, half to even.
 - A value outside the target's range becomes the nearer end of that range. A rising source never makes the target fall, or rise if the scale is negative.
 - A value that fits a field is unpacked as it was packed, and is stored in the bits described above.
 - `route` returns each of the incoming frame's targets exactly once, in the order in which that frame's rows first name them, and each holds all of its signals from that frame. So every signal reaches the field that its row in the file names.

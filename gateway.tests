@@ -98,6 +98,36 @@ test "a frame that's its own target keeps other sources' signals, and gets its o
   expect bridge.route(padded(gauges, [0x00, 0x44, 0xf7])) == [padded(gauges, [0x5a, 0x44, 0x77])]
 }
 
+// Returns what a gateway with this one row sends for each of these values.
+fn sent_for(row: Str, values: [u64]) -> List<Value> {
+  var bridge = Gateway.new(Table.parse(row))
+  field = bridge.table.routes[0].target.field
+  values.map(value => bridge.route(padded(FrameId.drive(1), value.le_bytes()))[0].unpack(field))
+}
+
+test "°F becomes °C" {
+  expect sent_for("air drive:1 0 u8 -> body:9 0 i8 5/9 -160/9", [0, 32, 33, 212, 255])
+    == [-18, 0, 1, 100, 124]
+}
+
+test "a scale's fraction and an offset's can add up to a tie" {
+  expect sent_for("s drive:1 0 u8 -> body:9 0 i8 1/3 +2/12", [1, 4, 7]) == [0, 2, 2]
+  expect sent_for("s drive:1 0 u8 -> body:9 0 i8 -1/3 -1/6", [1, 4, 7]) == [0, -2, -2]
+}
+
+test "the largest fractions are exact, and then saturate" {
+  row = "s drive:1 0 u64 -> body:9 0 i64"
+
+  // Scaled, this is one step short of 1.5.
+  value: u64 = 13835058055282163708
+  expect sent_for("{row} 1/9223372036854775806 1/9223372036854775807", [value]) == [1]
+  expect sent_for("{row} 1/9223372036854775806 1/9223372036854775806", [value]) == [2]
+  expect sent_for("{row} -9223372036854775808 18446744073709551615/9223372036854775807", [
+    0,
+    u64.max_value(),
+  ]) == [2, Int.min_value()]
+}
+
 test "a table is loaded through a read-only handle, whatever its comments' encoding" {
   folder = fake_folder()
   folder.save("routes.txt", concat([
@@ -195,7 +225,17 @@ fn Spot.place(self) -> Place {
   Place { frame: @node.id(), field: Field { start: @start % (room + 1), format: @format } }
 }
 
-data Row { source: Spot, target: Spot, numerator: i32, denominator: Denominator, offset: i32 }
+// This leaves the model room for its sums in an i128. src/scale.tests has the larger ones.
+type SmallDenominator = Int where 1 <= it <= 1000
+
+data Row {
+  source: Spot,
+  target: Spot,
+  numerator: i32,
+  denominator: Denominator,
+  offset: i32,
+  offset_denominator: SmallDenominator,
+}
 
 // Keeps the rows whose bits are still free.
 fn sound_routes(rows: [Row]) -> List<Route> {
@@ -208,7 +248,13 @@ fn sound_routes(rows: [Row]) -> List<Route> {
 
     if Set.of(wanted).size < wanted.size or used.has_any(Set.of(wanted)) { continue }
     used.extend(wanted)
-    scale = Scale { numerator: row.numerator, denominator: row.denominator, offset: row.offset }
+    scale = Scale {
+      numerator: row.numerator,
+      denominator: row.denominator,
+      offset: row.offset,
+      offset_denominator: row.offset_denominator,
+    }
+
     routes.push(Route { line: routes.size + 1, signal: "s", source, target, scale })
   }
 
@@ -272,10 +318,10 @@ test "it routes as the plain model does" (rows: [Row], traffic: [(Call, Node, [u
     for route in routes {
       if route.source.frame != node.id() { continue }
       scale = route.scale
-      top = plain_read(payload, route.source.field) * scale.numerator
+      top = plain_read(payload, route.source.field) * scale.numerator * scale.offset_denominator
         + scale.offset * scale.denominator
-      rounded =
-        top.div_round(scale.denominator, :half_even) else panic("the denominator is positive")
+      bottom = i128(scale.denominator) * scale.offset_denominator
+      rounded = top.div_round(bottom, :half_even) else panic("the denominator is positive")
       id = route.target.frame
       edit target = payloads.get_or_insert(id, List.filled(id.bus.payload_size, u8(0)))
       plain_write(edit target, route.target.field, rounded)

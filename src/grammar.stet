@@ -72,7 +72,7 @@ pub spec fn spells_route(words: [List<u8>], route: Route) -> Bool {
     and words[4] == "->"
     and spells_place(words[5], words[6], words[7], route.target)
     and spells_ratio(words[8], route.scale.numerator, route.scale.denominator)
-    and parsed_int(words[9]) == route.scale.offset
+    and spells_offset(words[9], route.scale.offset, route.scale.offset_denominator)
 }
 
 pub spec fn spells_place(
@@ -113,6 +113,13 @@ pub spec fn spells_ratio(word: [u8], numerator: Int, denominator: Int) -> Bool {
   top <= Int.max_value()
     and ((top == numerator and bottom == denominator)
       or (top == -numerator and bottom == -denominator))
+}
+
+// As in -40 or -160/9.
+pub spec fn spells_offset(word: [u8], numerator: Int, denominator: Int) -> Bool {
+  (before, after) = word.cut('/')
+  parsed_int(before) == numerator
+    and if after is some(digits) { parsed_int(digits) == denominator } else { denominator == 1 }
 }
 
 // The lines of a file, which may begin with a byte-order mark. It may also begin with two, since an

@@ -103,11 +103,13 @@ fn report_on(text: Str) -> Text {
   ""
 }
 
+const an_offset =
+  "an offset such as -40 or -160/9, of 64-bit integers and with 1 to 2^63 - 1 after the /"
+
 test "a table can't send a terminal the command to hide the rest of its refusal" {
   report =
     report_on("a drive:1 0 u8 -> body:1 0 u8 1 \u{1b}[8m\nb drive:1 0 u8 -> drive:1 7 u8 1 0")
-  expect report.lines()[1]
-    == `  line 1 has "\u{1b}[8m" in place of a whole offset that fits in 64 bits`
+  expect report.lines()[1] == `  line 1 has "\u{1b}[8m" in place of ` + an_offset
 }
 
 test "a refusal shows a mistake that can't be seen in the file" {
@@ -119,7 +121,7 @@ test "a refusal shows a mistake that can't be seen in the file" {
   )
 
   expect report_on("a drive:1 0 u8 -> body:1 0 u8 1 {word}").lines()[1]
-    == "  line 1 has \"{shown}\" in place of a whole offset that fits in 64 bits"
+    == "  line 1 has \"{shown}\" in place of {an_offset}"
 }
 
 test "a refusal shows the byte-order mark between two files that were joined" {
@@ -175,4 +177,10 @@ test "a comment refuses its line just when it holds a line break, wherever that 
   } else {
     expect problems.is_empty()
   }
+}
+
+test "a refusal names the line of a bad offset, and quotes all of it" {
+  offset = each("1/0", "1/-2", "1/", "1/2/3", "0.5", "1/9223372036854775808")
+  expect report_on("{coolant}\nb drive:2 0 u8 -> body:9 8 u8 1 {offset}").lines()[1..]
+    == ["  line 2 has \"{offset}\" in place of {an_offset}"]
 }

@@ -11,7 +11,7 @@ import ./format { Format, Value, Width }
 import ./frame { Bus, Field, FrameId }
 import ./grammar {
   row_on, row_positions, spells_routes, spells_table, lines_of, split_lines, unmarked,
-  spells_format, spells_frame, spells_place, spells_ratio, spells_route, is_readable,
+  spells_format, spells_frame, spells_offset, spells_place, spells_ratio, spells_route, is_readable,
   spells_readable_routes, unreadable_lines, has_line_break, may_have_row, spells_line,
 }
 import ./route { Place, Route }
@@ -24,7 +24,7 @@ pub table Expected | description: Str {
   bit              | "a bit's position, counting from 0"
   format           | "a type from u1 to u64, or from i1 to i64"
   scale            | "a scale such as 3 or -5/9, of signed 64-bit integers and with no 0 after the /"
-  offset           | "a whole offset that fits in 64 bits"
+  offset           | "an offset such as -40 or -160/9, of 64-bit integers and with 1 to 2^63 - 1 after the /"
   comment          | "plain text in a comment, where a line break could hide a row"
 }
 
@@ -175,8 +175,10 @@ fn parse_row(row: Str, line: Size) -> Route fails Malformed {
   target = parse_place(words[5], words[6], words[7], line)
   (numerator, denominator) = parse_ratio(words[8])
     else fail Malformed { line, expected: :scale, found: words[8] }
-  offset = parse_offset(words[9]) else fail Malformed { line, expected: :offset, found: words[9] }
-  Route { line, signal: words[0], source, target, scale: Scale { numerator, denominator, offset } }
+  (offset, offset_denominator) = parse_offset(words[9])
+    else fail Malformed { line, expected: :offset, found: words[9] }
+  scale = Scale { numerator, denominator, offset, offset_denominator }
+  Route { line, signal: words[0], source, target, scale }
 }
 
 fn parse_place(frame_word: Str, bit_word: Str, format_word: Str, line: Size) -> Place
@@ -235,10 +237,21 @@ fn parse_ratio(word: Str) -> (Int, Denominator)? {
   )
 }
 
-fn parse_offset(word: Str) -> Value? {
-  claim every offset: Value { (result == offset) == (parsed_int(word) == offset) }
+fn parse_offset(word: Str) -> (Value, Denominator)? {
+  claim every numerator: Value {
+    every denominator: Denominator {
+      (result == (numerator, denominator)) == spells_offset(word, numerator, denominator)
+    }
+  }
+
+  (top, bottom) = word.cut('/')
+  (try parse_value(top), try Denominator.of(try (bottom else "1").to_int()))
+}
+
+fn parse_value(word: Str) -> Value? {
+  claim every value: Value { (result == value) == (parsed_int(word) == value) }
 
   // `i128.parse` would read these too, but its claims don't say what it refuses.
-  if word.to_int() is some(offset) { return offset }
+  if word.to_int() is some(value) { return value }
   try word.trim_prefix("+").to_u64()
 }

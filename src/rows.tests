@@ -90,7 +90,24 @@ test "under a negative denominator, neither number can be the lowest Int" {
 }
 
 test "a bad offset" {
-  expect_refused(9, each("0.5", "1/2", "18446744073709551616", "-9223372036854775809"), :offset)
+  expect_refused(9, each("0.5", "18446744073709551616", "-9223372036854775809"), :offset)
+}
+
+test "the ways to write a fractional offset" {
+  expect only_route(row_with(9, each("2/12", "+2/12", "2/+12"))).scale
+    == Scale { denominator: 10, offset: 2, offset_denominator: 12 }
+  expect only_route(row_with(9, "-40/1")) == only_route(coolant)
+  offset = each(i128(Int.min_value()), i128(u64.max_value()))
+  expect only_route(row_with(9, "{offset}/9223372036854775807")).scale
+    == Scale { denominator: 10, offset, offset_denominator: Int.max_value() }
+}
+
+test "a bad fractional offset" {
+  expect_refused(
+    9,
+    each("/2", "/", "-1/-2", "1/-0", "1/++2", "18446744073709551616/2", "-9223372036854775809/2"),
+    :offset,
+  )
 }
 
 test "an offset has one sign at most, and some digits" {
@@ -114,7 +131,7 @@ test "a row with several mistakes is reported by its first" {
 
 test "a mistake's message says what belongs in its place" {
   (at, wanted) =
-    each((1, "a frame"), (2, "a bit's"), (3, "a type"), (8, "a scale"), (9, "a whole offset"))
+    each((1, "a frame"), (2, "a bit's"), (3, "a type"), (8, "a scale"), (9, "an offset"))
   expect "{parse(row_with(at, "?")).1[0]}".starts_with("line 1 has \"?\" in place of {wanted} ")
 }
 
@@ -144,7 +161,9 @@ test "outside a comment, a form feed is a space, and the other line breaks are p
 fn written(place: Place) -> Text { "{place.frame} {place.field.start} {place.field.format}" }
 
 fn written_row(source: Place, target: Place, scale: Scale) -> Text {
-  "s {written(source)} -> {written(target)} {scale.numerator}/{scale.denominator} {scale.offset}"
+  over = if scale.offset_denominator == 1 { "" } else { "/{scale.offset_denominator}" }
+  ratios = "{scale.numerator}/{scale.denominator} {scale.offset}{over}"
+  "s {written(source)} -> {written(target)} {ratios}"
 }
 
 test "any row that's written is read back" (source: Place, target: Place, scale: Scale) {
