@@ -129,6 +129,7 @@ pub fn Gateway.route(edit self, incoming: Frame) -> List<Frame> {
   claim identical(@table, old @table)
   claim result.map(target => target.id) == @table.targets_of(incoming.id)
   claim every target in result { @has_packed(incoming, target) }
+  claim every id: FrameId { @table.has_delivered(incoming, @latest(id)) }
   claim @keeps_other_bits(old self, incoming)
   claim every id: FrameId {
     @has_routed(id) == (id == incoming.id or (old self).has_routed(id))
