@@ -1,7 +1,7 @@
 # Notes
 
 ## Open questions
-None.
+- **Must a host that takes the package's types apart still compile too?** One that builds routes or reads their fields does. But a pattern that lists all of a `Scale`'s fields now needs `offset_denominator` or `..`, and a `match` on every case of `Expected` needs `:comment`. The alternatives are to keep the fraction out of `Scale`, and to report a bad comment as a bad `:row`.
 
 ## Rules that must always hold
 1. A rescaled value is the exact result, fractional offset included, rounded once, half to even.

@@ -65,7 +65,7 @@ For every table, frame and value:
 - A value that fits a field is unpacked as it was packed, and is stored in the bits described above.
 - `route` returns each of the incoming frame's targets exactly once, in the order in which that frame's rows first name them, and each holds all of its signals from that frame. So every signal reaches the field that its row in the file names.
 - Once a row has filled its field, only that row's source frame or `remember` changes that field, even if the field's own frame arrives. A field counts as filled just when its row's source frame has been given to that gateway's `route`.
-- The incoming frame's other bits are stored as they arrive. In every other frame, the bits outside that frame's signals stay as they were.
+- Outside its filled fields, an incoming frame is stored as it arrives. In every other frame, `route` changes only the fields that the incoming frame's signals go to.
 - No table's text and no incoming frame can make the package overflow, panic or loop forever, short of running out of memory.
 - A `Malformed`, which quotes an unreadable line, prints as nothing but printable ASCII and tabs.
 
@@ -82,4 +82,4 @@ The compiler also checks that `load` changes no file. The `must be proved` line 
 - That the handle's `read` returns the whole file, or fails if the disk does or the file is over the handle's size limit.
 - The order of a refusal's problems, that none is listed twice, and which word or character of an unreadable line it quotes.
 - That `FrameId.body` and `FrameId.drive` make the id that they're given, and the rest of how frames and refusals print.
-- Size. test/largest.stet loads a file of 262,144 rows and routes every body frame through it, and has it refused for one overlap in its last row. By hand, a table of 4 million rows loaded in about 3 seconds and 1.7 GB, and the demo's table routed about 8 million frames a second.
+- Size. test/largest.stet loads a file of 262,144 rows and routes every frame of both buses through it, and has it refused for one overlap in its last row. By hand, a table of 4 million rows loaded in about 2 seconds and 1.8 GB, and the demo's table routed about 20 million frames a second.
