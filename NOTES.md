@@ -1,32 +1,41 @@
 # Notes
 
 ## Open questions
-- **Must a host that takes the package's types apart still compile too?** One that builds routes or reads their fields does. But a pattern that lists all of a `Scale`'s fields now needs `offset_denominator` or `..`, and a `match` on every case of `Expected` needs `:comment`. The alternatives are to keep the fraction out of `Scale`, and to report a bad comment as a bad `:row`.
+None.
 
 ## Rules that must always hold
 1. A rescaled value is the exact result, fractional offset included, rounded once, half to even.
-2. A value that's too large or too small for its field stops at the nearer end. It never wraps.
+2. A value that's too large or too small for its field stops at the nearer end, or one short of it if that's the row's code. It never wraps.
 3. A value that fits a field is read back as it was packed.
 4. Routing never changes a bit of a target frame outside the routed fields.
-5. No frame is routed with a table whose fields overlap or point outside a frame, and a well-formed table with neither fault is never refused.
-6. Every signal of an incoming frame reaches the field that its row names.
+5. No frame is routed with a table whose fields overlap or point outside a frame, or whose options break their rules, and a well-formed table with no such fault is never refused.
+6. Every signal of an incoming frame reaches the field that its row names, as the row's code if it's invalid.
 7. The routing table's file is never changed.
 8. A table is made from the whole of its file. No row is lost, misread or made up.
 9. A refusal names every line that can't be read and every other row that's at fault, and blames no sound one.
-10. Once a row has filled its field, only that row's source frame or `remember` changes that field.
+10. Once a row with no code has filled its field, only that row's source frame or `remember` changes that field. Only its row's source frame or going stale changes a field with a code.
 11. No row is silently lost in a comment through U+000B, U+000C, U+0085, U+2028 or U+2029.
+12. In every frame that a gateway returns or shows, a field with a code holds that code exactly when its signal is waiting, stale or invalid. Otherwise it holds the latest reading, rescaled. So a real reading never looks missing, and a missing one never looks real.
+13. The passing of time changes no bit outside the fields that go stale.
 
 ## Other rules
 - Decided by the owner: two rows that read overlapping source fields refuse the table, so one signal can't be sent to two places.
 - Decided by the owner: a table has no end marker. Getting the file there whole is the host's job.
 - Decided by the owner: a target isn't held back for sources that haven't arrived, since one silent sender would then block the others' signals.
+- Decided by the owner: a host that builds routes or reads their fields must still compile after a change. One that lists every field or case of a type may need an edit.
 - A row may route between two frames of one bus, or between two fields of one frame.
 - A frame that the gateway packs is never routed onward. Nothing is lost by that, since no target field can also be a source.
-- A target is returned every time that one of its sources arrives, even if it hasn't changed. Its fields from sources that haven't arrived yet keep what the target last arrived with or was given by `remember`, or else are zeros.
+- A target is returned every time that one of its sources arrives, even if it hasn't changed. Its fields from sources that haven't arrived yet hold their codes. Those with no code keep what the target last arrived with or was given by `remember`, or else are zeros.
 - Targets are returned in the order in which the incoming frame's rows first name them. A frame that no row reads returns nothing, and isn't an error.
-- `route` doesn't say that a value saturated. A logger can compare `route.scale.apply(value)` with `route.translate(value)`.
+- Giving the time returns no frame for a signal that's still waiting, or that goes stale while it's invalid, since no real reading is lost. A host that wants to send the codes at the start can get them from `latest`.
+- A negative time is earlier than any gateway's, so it changes nothing.
+- A status is about the value that was last routed, whatever `remember` has since put in its source or target.
+- The table's order, for routes built in code, is that of their list and not of their `line`s.
 - A table with no rows is accepted. Signals' names are only labels, and may repeat.
-- A refusal lists the unreadable lines, each with its first mistake, then the fields outside their frames, then the overlaps. Every overlapping field is named, but not every pair.
+- A refusal lists the unreadable lines, each with its first mistake, then the fields outside their frames, then the overlaps, then the options that break their rules. Every overlapping field is named, but not every pair.
+- Every word after the offset is taken for an option. One that's unknown or repeated, or whose number can't be read or held, makes its line unreadable. If they can all be read, each that breaks a rule is listed once, and the row is still checked for overlaps and against its frame's size.
+- An option's hex number has no sign, and its `0x` is in lower case.
+- A `Route` that's in no table hasn't been checked. Its `translate` ignores a `valid` that has no `na`, and keeps real readings off a code that isn't at an end by going one lower.
 - A line break in a comment counts as coming after any mistake in the row's words, and the refusal quotes the first one. Like any unreadable line, its row isn't checked for overlaps or against its frame's size.
 - Outside a comment, a form feed counts as a space, and U+000B, U+0085, U+2028 and U+2029 are part of a word.
 - When a refusal is printed, anything that it quotes from the file, other than printable ASCII and tabs, is written as a code such as `\u{a0}`. `Malformed.found` has the text unescaped.
