@@ -12,6 +12,7 @@ import system
 import ./src/format
 import ./src/frame
 import ./src/grammar { spells_table }
+import ./src/options
 import ./src/problems
 import ./src/route
 import ./src/routing
@@ -32,6 +33,10 @@ pub type Field = frame.Field
 pub type Frame = frame.Frame
 pub type WrongSize = frame.WrongSize
 
+pub type ValidRange = options.ValidRange
+pub type Options = options.Options
+pub type OptionName = options.OptionName
+
 pub type Place = route.Place
 pub type Route = route.Route
 
@@ -39,6 +44,7 @@ pub type Expected = rows.Expected
 pub type Malformed = rows.Malformed
 pub type Side = problems.Side
 pub type RowField = problems.RowField
+pub type BadOption = problems.BadOption
 pub type Problem = problems.Problem
 
 pub type Table = routing.Table

@@ -5,6 +5,7 @@
 
 import ./format { Format, Value }
 import ./frame { FrameId }
+import ./options { Options }
 import ./route { Place, Route }
 import ./scale { Scale }
 
@@ -73,6 +74,7 @@ pub spec fn spells_route(words: [List<u8>], route: Route) -> Bool {
     and spells_place(words[5], words[6], words[7], route.target)
     and spells_ratio(words[8], route.scale.numerator, route.scale.denominator)
     and spells_offset(words[9], route.scale.offset, route.scale.offset_denominator)
+    and route.options == Options {}
 }
 
 pub spec fn spells_place(

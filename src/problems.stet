@@ -1,7 +1,9 @@
-// What can be wrong with a table, and a search for the fields that overlap or leave their frame.
+// What can be wrong with a table, and a search for the fields that overlap or leave their frame,
+// and the options that break their rules.
 
 must not panic
 
+import ./options { OptionName }
 import ./route { Place, Route }
 import ./rows { Malformed }
 
@@ -17,7 +19,14 @@ RowField is Shown {
   }
 }
 
-pub type Problem = malformed(Malformed) | outside(RowField) | overlap(RowField, RowField)
+// An option that breaks its rule.
+pub data BadOption { line: Size, option: OptionName }
+
+pub type Problem =
+  | malformed(Malformed)
+  | outside(RowField)
+  | overlap(RowField, RowField)
+  | option(BadOption)
 
 Problem is Shown {
   fn text(self) -> Text {
@@ -27,11 +36,12 @@ Problem is Shown {
         "{field} is outside its frame of {8 * field.place.frame.bus.payload_size} bits"
       }
       :overlap(field, other) => "{field} overlaps {other}"
+      :option(bad) => "line {bad.line}'s option {bad.option.name} {bad.option.rule}"
     }
   }
 }
 
-// These two call none of the code's helpers, so that a slip in one can't change the rule as well.
+// These three call none of the code's helpers, so that a slip in one can't change the rule as well.
 pub spec fn overlap(a: Place, b: Place) -> Bool {
   a.frame == b.frame and (a.field.covers(b.field.start) or b.field.covers(a.field.start))
 }
@@ -40,9 +50,29 @@ pub spec fn lies_inside(place: Place) -> Bool {
   place.field.start + place.field.format.width <= 8 * place.frame.bus.payload_size
 }
 
-// Every field is inside its frame, and no two overlap, whether they're sources or targets.
+pub spec fn breaks_rule(route: Route, option: OptionName) -> Bool {
+  (options, source, target) = (route.options, route.source.field.format, route.target.field.format)
+  match option {
+    :na => options.na is some(code) and code != target.lowest() and code != target.highest()
+    :valid => {
+      range = options.valid else return false
+      options.na is none
+        or not source.holds(range.low)
+        or not source.holds(range.high)
+        or range.low > range.high
+    }
+  }
+}
+
+pub spec fn has_sound_options(route: Route) -> Bool {
+  not breaks_rule(route, :na) and not breaks_rule(route, :valid)
+}
+
+// Every field is inside its frame, no two overlap, whether they're sources or targets, and every
+// option keeps its rule.
 pub spec fn is_sound(routes: [Route]) -> Bool {
   (every route in routes { lies_inside(route.source) and lies_inside(route.target) })
+    and (every route in routes { has_sound_options(route) })
     and every i, a in routes {
       every j, b in routes {
         not overlap(a.source, b.target)
@@ -57,9 +87,18 @@ spec fn are_apart(fields: [RowField]) -> Bool {
   }
 }
 
-// The problems name each field of these routes that's at fault, and blame no other.
+// The problems name each field and option of these routes that's at fault, and blame no other.
 pub spec fn names_faults(problems: [Problem], routes: [Route]) -> Bool {
-  names_outside(problems, fields_of(routes)) and names_overlaps(problems, fields_of(routes))
+  names_outside(problems, fields_of(routes))
+    and names_overlaps(problems, fields_of(routes))
+    and names_bad_options(problems, routes)
+}
+
+pub spec fn names_bad_options(problems: [Problem], routes: [Route]) -> Bool {
+  every bad: BadOption {
+    problems.has(:option(bad))
+      == any route in routes { route.line == bad.line and breaks_rule(route, bad.option) }
+  }
 }
 
 pub spec fn fields_of(routes: [Route]) -> List<RowField> {
@@ -97,7 +136,8 @@ pub spec fn is_in_a_pair(problems: [Problem], field: RowField) -> Bool {
   any problem in problems { problem is :overlap(a, b) and (a == field or b == field) }
 }
 
-// Lists the fields that are outside their frames, and then those that overlap.
+// Lists the fields that are outside their frames, then those that overlap, and then the bad
+// options.
 pub fn find(routes: [Route]) -> List<Problem> {
   claim result.is_empty() == is_sound(routes)
   claim names_faults(result, routes)
@@ -111,7 +151,26 @@ pub fn find(routes: [Route]) -> List<Problem> {
   }
 
   outside = fields.filter(field => not field.place.is_inside_frame())
-  outside.map(field => Problem.outside(field)) + find_overlaps(fields)
+  outside.map(field => Problem.outside(field)) + find_overlaps(fields) + find_bad_options(routes)
+}
+
+fn find_bad_options(routes: [Route]) -> List<Problem> {
+  claim result.is_empty() == every route in routes { has_sound_options(route) }
+  claim names_bad_options(result, routes)
+  claim every problem in result { problem is :option(_) }
+
+  var problems = List<Problem>()
+  for route in routes {
+    for option in OptionName.all {
+      if not route.options.keeps_rule(
+        option, route.source.field.format, route.target.field.format,
+      ) {
+        problems.push(:option(BadOption { line: route.line, option }))
+      }
+    }
+  }
+
+  problems
 }
 
 fn position(place: Place) -> (Int, u16, Size) {

@@ -1,5 +1,6 @@
 import ./format { Format, Width }
 import ./frame { Field, FrameId }
+import ./options { Options, ValidRange }
 import ./scale { Scale }
 
 fn place(frame: FrameId, start: Size, width: Width) -> Place {
@@ -49,6 +50,32 @@ test "nor may two sources, or a source and a target" {
   expect report([(body(0, 8), body(4, 8))]).size == 1
 }
 
+// Returns the problems of a row from a u8 to an i8.
+fn report_on_options(options: Options) -> List<Text> {
+  target = Place { frame: FrameId.drive(1), field: Field { start: 0, format: Format.signed(8) } }
+  route = Route { line: 3, signal: "s", source: body(0, 8), target, scale: Scale {}, options }
+  find([route]).map(problem => "{problem}")
+}
+
+const bad_code = "line 3's option na must be the lowest or highest value of the target's type"
+const bad_range = "line 3's option valid needs na, and must be LOW..HIGH in the source's type, with LOW no more than HIGH"
+
+test "a code is at one end of the target's type" {
+  expect report_on_options(Options { na: each(-128, 127) }).is_empty()
+  expect report_on_options(Options { na: each(-129, -127, 0, 126, 128, 255) }) == [bad_code]
+}
+
+test "a valid range needs a code, and rises within the source's type" {
+  fitting = each(ValidRange { low: 0, high: 255 }, ValidRange { low: 7, high: 7 })
+  expect report_on_options(Options { na: 127, valid: fitting }).is_empty()
+  expect report_on_options(Options { valid: fitting }) == [bad_range]
+
+  (low, high) = each((-1, 9), (0, 256), (8, 7))
+  expect report_on_options(Options { na: 127, valid: ValidRange { low, high } }) == [bad_range]
+  expect report_on_options(Options { na: 0, valid: ValidRange { low, high } })
+    == [bad_code, bad_range]
+}
+
 // There are only two frames, so that fields often meet.
 data Spot { is_body: Bool, start: u8, width: Width }
 
@@ -72,6 +99,7 @@ test "the report names exactly the fields that are at fault" (rows: [(Spot, Spot
   for problem in find(routes) {
     match problem {
       :malformed(_) => panic("these rows were never text")
+      :option(_) => panic("these rows have no options")
       :outside(field) => expect outside.add(field)
       :overlap(field, other) => {
         expect field != other and bits_of(field.place).has_any(bits_of(other.place))

@@ -4,6 +4,7 @@ must not panic
 
 import ./format { Value }
 import ./frame { Field, Frame, FrameId }
+import ./options { Options }
 import ./scale { Scale }
 
 // A field of one particular frame.
@@ -12,17 +13,50 @@ pub data Place { frame: FrameId, field: Field }
 pub fn Place.is_inside_frame(self) -> Bool { @field.fits(@frame.bus) }
 
 // `line` is where the row is in the table's file, counting from 1.
-pub data Route { line: Size, signal: Text, source: Place, target: Place, scale: Scale }
+pub data Route {
+  line: Size,
+  signal: Text,
+  source: Place,
+  target: Place,
+  scale: Scale,
+  options: Options = Options {},
+}
 
-// Returns the target field's value for this value of the source field.
+// Returns the target field's value for this value of the source field. That's the row's code if the
+// value isn't a real reading.
 pub fn Route.translate(self, value: Value) -> Value {
-  claim result == @target.field.format.saturate(@scale.apply(value))
+  spec format = @target.field.format
+  spec exact = @scale.apply(value)
 
-  @target.field.format.saturate(@scale.apply(value))
+  claim format.holds(result) or result == @options.na
+  claim if @options.na is none { result == format.saturate(exact) }
+
+  // A real reading stops one short of the code.
+  claim if @options.na == format.lowest() and not @is_invalid(value) {
+    result == min(max(exact, format.lowest() + 1), format.highest())
+  }
+
+  claim if @options.na == format.highest() and not @is_invalid(value) {
+    result == min(max(exact, format.lowest()), format.highest() - 1)
+  }
+
+  // A real reading never looks missing, and an invalid one never looks real.
+  claim if @options.na is some(code) { (result == code) == @is_invalid(value) }
+
+  nearest = @target.field.format.saturate(@scale.apply(value))
+  code = @options.na else return nearest
+  if not @options.is_real(value) { return code }
+  if nearest != code { return nearest }
+  if code == @target.field.format.lowest() { code + 1 } else { code - 1 }
+}
+
+pub spec fn Route.is_invalid(self, value: Value) -> Bool {
+  @options.valid is some(range) and (value < range.low or value > range.high)
 }
 
 internal fn Route.deliver(self, source: Frame, edit target: Frame) {
   require @source.field.fits(source.id.bus), @target.field.fits(target.id.bus)
+  proved require if @options.na is some(code) { @target.field.format.holds(code) }
   claim target.id == old target.id
   claim @is_delivered(source, target)
   claim every position: Int {
@@ -43,10 +77,10 @@ pub spec fn Route.is_delivered(self, source: Frame, target: Frame) -> Bool {
     and target.holds(@target.field, @translate(source.unpack(@source.field)))
 }
 
-// A reading that rises never makes the target fall, as it would if it wrapped, unless the scale is
-// negative. Then it never makes the target rise.
+// A real reading that rises never makes the target fall, as it would if it wrapped, unless the
+// scale is negative. Then it never makes the target rise.
 pub proof fn order_is_kept(route: Route, low: Value, high: Value) {
-  require low <= high
+  require low <= high, not route.is_invalid(low), not route.is_invalid(high)
   claim if route.scale.numerator >= 0 { route.translate(low) <= route.translate(high) }
   claim if route.scale.numerator <= 0 { route.translate(low) >= route.translate(high) }
 }

@@ -24,8 +24,8 @@ Refused is Shown {
   }
 }
 
-// The refusal names each line of the text that can't be read, and each field at fault in the other
-// rows. It blames nothing else.
+// The refusal names each line of the text that can't be read, and each field or option at fault in
+// the other rows. It blames nothing else.
 pub spec fn Refused.is_right_for(self, text: [u8]) -> Bool {
   lines = lines_of(text)
   (every line: Int {
@@ -37,7 +37,8 @@ pub spec fn Refused.is_right_for(self, text: [u8]) -> Bool {
     }
 }
 
-// Refuses all of the routes if any field overlaps another or points outside its frame.
+// Refuses all of the routes if any field overlaps another or points outside its frame, or any
+// option breaks its rule.
 pub fn Table.new(routes: [Route]) -> Table fails Refused {
   claim succeeds == is_sound(routes)
   claim if succeeds { result.routes == routes }

@@ -1,5 +1,6 @@
 import ./format { Format }
 import ./frame { Field }
+import ./options { Options }
 import ./route { Place }
 import ./rows { Malformed }
 import ./scale { Scale }
@@ -37,6 +38,14 @@ test "one bad row refuses the whole table" {
 
   expect Table.new([good, doubling(byte_of(engine, 8), byte_of(dash, 57))]) fails Refused {
     problems: [:outside(_)],
+  }
+}
+
+test "a route from a u8 to an i8 can't have the code 0" {
+  target = Place { frame: dash, field: Field { start: 0, format: Format.signed(8) } }
+  route = Route { ..doubling(byte_of(engine, 0), target), options: Options { na: 0 } }
+  expect Table.new([route]) fails Refused {
+    problems: [:option(problems.BadOption { line: 1, option: :na })],
   }
 }
 
@@ -86,6 +95,7 @@ test "a long refusal leaves nothing out" {
     :malformed(mistake) => "malformed {mistake.line}"
     :outside(field) => "outside {field.line}"
     :overlap(field, _) => "overlap {field.line}"
+    :option(bad) => "option {bad.line}"
   })
 
   expect listed
