@@ -5,7 +5,7 @@
 
 import ./format { Format, Value }
 import ./frame { FrameId }
-import ./options { Options }
+import ./options { Options, ValidRange }
 import ./route { Place, Route }
 import ./scale { Scale }
 
@@ -65,16 +65,16 @@ pub spec fn has_line_break(comment: [u8]) -> Bool {
     or comment.contains("\u{2029}")
 }
 
-// The words are SIGNAL FRAME BIT TYPE -> FRAME BIT TYPE SCALE OFFSET.
+// The words are SIGNAL FRAME BIT TYPE -> FRAME BIT TYPE SCALE OFFSET, and then any options.
 pub spec fn spells_route(words: [List<u8>], route: Route) -> Bool {
-  words.size == 10
+  words.size >= 10
     and words[0] == route.signal
     and spells_place(words[1], words[2], words[3], route.source)
     and words[4] == "->"
     and spells_place(words[5], words[6], words[7], route.target)
     and spells_ratio(words[8], route.scale.numerator, route.scale.denominator)
     and spells_offset(words[9], route.scale.offset, route.scale.offset_denominator)
-    and route.options == Options {}
+    and spells_options(words[10..], route.options)
 }
 
 pub spec fn spells_place(
@@ -122,6 +122,44 @@ pub spec fn spells_offset(word: [u8], numerator: Int, denominator: Int) -> Bool 
   (before, after) = word.cut('/')
   parsed_int(before) == numerator
     and if after is some(digits) { parsed_int(digits) == denominator } else { denominator == 1 }
+}
+
+// There's one word for each option that's given, in any order, and no other word.
+pub spec fn spells_options(words: [List<u8>], options: Options) -> Bool {
+  (every word in words { spells_option(word, options) })
+    and times_given(words, "na") == Int(options.na is not none)
+    and times_given(words, "valid") == Int(options.valid is not none)
+}
+
+pub spec fn times_given(words: [List<u8>], name: [u8]) -> Int {
+  words.count(word => word.cut('=').0 == name)
+}
+
+// As in na=255 or valid=0..0xfaff.
+pub spec fn spells_option(word: [u8], options: Options) -> Bool {
+  (name, after) = word.cut('=')
+  text = after else return false
+  (name == "na" and options.na is some(code) and spells_number(text, code))
+    or (name == "valid" and options.valid is some(range) and spells_range(text, range))
+}
+
+pub spec fn spells_range(text: [u8], range: ValidRange) -> Bool {
+  (before, after) = text.cut('.')
+  rest = after else return false
+  rest.starts_with(".")
+    and spells_number(before, range.low)
+    and spells_number(rest[1..], range.high)
+}
+
+// As in -128, +127 or 0xfaff.
+pub spec fn spells_number(text: [u8], number: Int) -> Bool {
+  parsed_int(text) == number or (text.starts_with("0x") and spells_hex(text[2..], number))
+}
+
+pub spec fn spells_hex(digits: [u8], number: Int) -> Bool {
+  digits.size > 0
+    and (every digit in digits { digit_of(digit) < 16 })
+    and value_of_digits(digits, 16) == number
 }
 
 // The lines of a file, which may begin with a byte-order mark. It may also begin with two, since an

@@ -194,3 +194,31 @@ test "a refusal names the line of a bad offset, and quotes all of it" {
   expect report_on("{coolant}\nb drive:2 0 u8 -> body:9 8 u8 1 {offset}").lines()[1..]
     == ["  line 2 has \"{offset}\" in place of {an_offset}"]
 }
+
+const signed_row = "s drive:2 0 u8 -> body:9 8 i8 1 0"
+
+test "a bad option refuses its line alone, and the refusal names it" {
+  (words, named) = each(
+    ("na=0", "'s option na "),
+    ("na=128", "'s option na "),
+    ("na=0x80", "'s option na "),
+    ("na=", ` has "na=" `),
+    ("NA=127", ` has "NA=127" `),
+    ("na=127 na=127", ` has "na=127" `),
+    ("valid=0..9", "'s option valid "),
+    ("na=127 valid=9..0", "'s option valid "),
+    ("na=127 valid=0..256", "'s option valid "),
+  )
+
+  [_, only] = report_on("{coolant}\n{signed_row} {words}").lines() else panic("one problem")
+  expect only.starts_with("  line 2{named}")
+}
+
+test "a range may have one value, and a code a plus sign" {
+  expect problems_of("{signed_row} valid=7..7 na=+127 # note").is_empty()
+}
+
+test "a row whose option breaks its rule is still checked for overlaps" {
+  expect problems_of("{speed}\nb drive:3 0 u8 -> body:9 8 i8 1 0 na=0\njunk")
+    is [:malformed(_), :overlap(_, _), :option(_)]
+}

@@ -1,7 +1,7 @@
 // Reads the text of a routing table, which has a row on each line. A # starts a comment.
 //
-//   # signal  source       bit  type      target     bit  type  scale  offset
-//   coolant   drive:0x101  16   u12   ->  body:0x20  8    i8    1/10   -40
+//   # signal  source       bit  type      target     bit  type  scale  offset  options
+//   coolant   drive:0x101  16   u12   ->  body:0x20  8    i8    1/10   -40     na=-128
 
 part proofs/rows
 
@@ -13,7 +13,9 @@ import ./grammar {
   row_on, row_positions, spells_routes, spells_table, lines_of, split_lines, unmarked,
   spells_format, spells_frame, spells_offset, spells_place, spells_ratio, spells_route, is_readable,
   spells_readable_routes, unreadable_lines, has_line_break, may_have_row, spells_line,
+  spells_options, spells_range, spells_number, spells_hex,
 }
+import ./options { Options, ValidRange }
 import ./route { Place, Route }
 import ./scale { Denominator, Scale }
 
@@ -26,6 +28,7 @@ pub table Expected | description: Str {
   scale            | "a scale such as 3 or -5/9, of signed 64-bit integers and with no 0 after the /"
   offset           | "an offset such as -40 or -160/9, of 64-bit integers and with 1 to 2^63 - 1 after the /"
   comment          | "plain text in a comment, where a line break could hide a row"
+  option           | "na=CODE or valid=LOW..HIGH, each at most once and with 64-bit integers"
 }
 
 pub data Malformed { line: Size, expected: Expected, found: Text }
@@ -170,7 +173,7 @@ fn parse_row(row: Str, line: Size) -> Route fails Malformed {
   claim if fails mistake { mistake.line == line }
 
   words = row.words().list()
-  if words.size != 10 or words[4] != "->" { fail Malformed { line, expected: :row, found: row } }
+  if words.size < 10 or words[4] != "->" { fail Malformed { line, expected: :row, found: row } }
   source = parse_place(words[1], words[2], words[3], line)
   target = parse_place(words[5], words[6], words[7], line)
   (numerator, denominator) = parse_ratio(words[8])
@@ -178,7 +181,7 @@ fn parse_row(row: Str, line: Size) -> Route fails Malformed {
   (offset, offset_denominator) = parse_offset(words[9])
     else fail Malformed { line, expected: :offset, found: words[9] }
   scale = Scale { numerator, denominator, offset, offset_denominator }
-  Route { line, signal: words[0], source, target, scale }
+  Route { line, signal: words[0], source, target, scale, options: parse_options(words[10..], line) }
 }
 
 fn parse_place(frame_word: Str, bit_word: Str, format_word: Str, line: Size) -> Place
@@ -254,4 +257,56 @@ fn parse_value(word: Str) -> Value? {
   // `i128.parse` would read these too, but its claims don't say what it refuses.
   if word.to_int() is some(value) { return value }
   try word.trim_prefix("+").to_u64()
+}
+
+// Whether the options suit their row is left to the table's checks, which routes built in code get
+// too.
+fn parse_options(words: [Str], line: Size) -> Options fails Malformed {
+  claim if succeeds { spells_options(words, result) }
+  claim every wanted: Options {
+    if spells_options(words, wanted) { succeeds and result == wanted }
+  }
+
+  claim if fails mistake { mistake.line == line }
+
+  var given = Options {}
+  for word in words {
+    given = with_option(given, word) else fail Malformed { line, expected: :option, found: word }
+  }
+
+  given
+}
+
+// Returns none if the word isn't an option, or is one that has been given already.
+fn with_option(given: Options, word: Str) -> Options? {
+  (name, after) = word.cut('=')
+  text = try after
+  match name {
+    "na" if given.na is none => Options { ..given, na: try parse_number(text) }
+    "valid" if given.valid is none => Options { ..given, valid: try parse_range(text) }
+    else => none
+  }
+}
+
+fn parse_range(text: Str) -> ValidRange? {
+  claim every range: ValidRange { (result == range) == spells_range(text, range) }
+
+  (low, rest) = text.cut('.')
+  high = try (try rest).strip_prefix(".")
+  ValidRange { low: try parse_number(low), high: try parse_number(high) }
+}
+
+fn parse_number(text: Str) -> Value? {
+  claim every value: Value { (result == value) == spells_number(text, value) }
+
+  if text.strip_prefix("0x") is some(digits) { parse_hex(digits) } else { parse_value(text) }
+}
+
+// `parse_digits` stops at the highest Int, which is too low for a u64's code.
+fn parse_hex(digits: [u8]) -> Value? {
+  claim every value: Value { (result == value) == spells_hex(digits, value) }
+
+  last = try (try digits.last()).to_digit(16)
+  leading = if digits.size == 1 { 0 } else { try digits[..digits.size - 1].parse_digits(16) }
+  Value.of(i128(leading) * 16 + last)
 }

@@ -114,9 +114,70 @@ test "an offset has one sign at most, and some digits" {
   expect_refused(9, each("+", "-", "++1", "+-1", "-+1"), :offset)
 }
 
-test "a row with a word too few or too many, or without its arrow" {
-  row = each(row_with(0, ""), row_with(9, ""), row_with(9, "0 0"), row_with(4, "<-"))
+test "a row with a word too few, or without its arrow" {
+  row = each(row_with(0, ""), row_with(9, ""), row_with(4, "<-"))
   expect parse(row).1 == [Malformed { line: 1, expected: :row, found: row.trim() }]
+}
+
+fn options_in(words: Str) -> Options { only_route("{coolant} {words}").options }
+
+test "options come in any order" {
+  expect options_in(each("na=-128 valid=0..0xfaff", "valid=0..64255\tna=-128# note"))
+    == Options { na: -128, valid: ValidRange { low: 0, high: 0xfaff } }
+}
+
+test "the ways to write an option's number" {
+  (word, number) = each(
+    ("+127", i128(127)),
+    ("-0", i128(0)),
+    ("010", i128(10)),
+    ("0x8", i128(8)),
+    ("0x80", i128(128)),
+    ("0x00000000000000000000aB", i128(0xab)),
+    ("-9223372036854775808", i128(Int.min_value())),
+    ("0x8000000000000000", i128(Int.max_value()) + 1),
+    ("0xffffffffffffffff", i128(u64.max_value())),
+    ("18446744073709551615", i128(u64.max_value())),
+  )
+
+  expect options_in("na={word} valid={word}..{word}")
+    == Options { na: number, valid: ValidRange { low: number, high: number } }
+}
+
+fn expect_bad_option(before: Str, word: Str) {
+  (routes, mistakes) = parse("{coolant} {before} {word} later")
+  expect routes.is_empty() and mistakes == [Malformed { line: 1, expected: :option, found: word }]
+}
+
+test "a word after the offset that isn't an option" {
+  expect_bad_option("", each("0", "na", "NA=127", "=127", "nan=127", "na=1=1", "valid"))
+  expect_bad_option("", each("valid=5", "valid=1.5", "valid=1...5", "valid=1..=5", "valid=1..2..3"))
+}
+
+test "a bad number in an option" {
+  number = each(
+    "",
+    "0x",
+    "0X7f",
+    "-0x80",
+    "+0x7f",
+    "0x-1",
+    "0x+1",
+    "0x7g",
+    "0xé",
+    "7f",
+    "1_0",
+    "+-1",
+    "0x10000000000000000",
+    "18446744073709551616",
+    "-9223372036854775809",
+  )
+
+  expect_bad_option("", each("na={number}", "valid={number}..1", "valid=1..{number}"))
+}
+
+test "an option can't be given twice, even with the same value" {
+  expect_bad_option("na=127 valid=0..9", each("na=127", "na=-128", "valid=0..9"))
 }
 
 test "a row with several mistakes is reported by its first" {
@@ -169,6 +230,14 @@ fn written_row(source: Place, target: Place, scale: Scale) -> Text {
 test "any row that's written is read back" (source: Place, target: Place, scale: Scale) {
   expect only_route(written_row(source, target, scale))
     == Route { line: 1, signal: "s", source, target, scale }
+}
+
+test "any options that are written are read back" (given: Options, is_reversed: Bool) {
+  var words = List<Text>()
+  if given.na is some(code) { words.push("na={code}") }
+  if given.valid is some(range) { words.push("valid={range.low}..{range.high}") }
+  if is_reversed { words.reverse() }
+  expect options_in(words.join(" ")) == given
 }
 
 type Content = blank | junk | row(Place, Place, Scale)
