@@ -39,6 +39,7 @@ pub type OptionName = options.OptionName
 
 pub type Place = route.Place
 pub type Route = route.Route
+pub type Status = route.Status
 
 pub type Expected = rows.Expected
 pub type Malformed = rows.Malformed
@@ -88,7 +89,9 @@ pub fn load(handle: grants.Readable, name: Str = ".") -> Table fails io.Error | 
 // Routes frames by a table. Several source frames may fill one target, so it remembers the latest
 // contents of every frame, whether it was given them or packed them itself.
 pub type Gateway { pub readonly table: Table, slots: Slots }
-  claim every id, slot in @slots { slot.frame.id == id }
+  claim every id, slot in @slots {
+    slot.frame.id == id and if slot.last_routed is some(frame) { frame.id == id }
+  }
 
   // A slot lists just the fields whose rows' source frames have been routed.
   claim every id: FrameId {
@@ -123,7 +126,7 @@ pub fn Gateway.remember(edit self, frame: Frame) {
     @latest(id) == if id == frame.id { frame } else { (old self).latest(id) }
   }
 
-  claim every id: FrameId { @has_routed(id) == (old self).has_routed(id) }
+  claim every id: FrameId { @last_routed(id) == (old self).last_routed(id) }
 
   slot_for(edit @slots, frame.id).frame = frame
 }
@@ -138,7 +141,7 @@ pub fn Gateway.route(edit self, incoming: Frame) -> List<Frame> {
   claim every id: FrameId { @table.has_delivered(incoming, @latest(id)) }
   claim @keeps_other_bits(old self, incoming)
   claim every id: FrameId {
-    @has_routed(id) == (id == incoming.id or (old self).has_routed(id))
+    @last_routed(id) == if id == incoming.id { incoming } else { (old self).last_routed(id) }
   }
 
   // Of all the frames that can arrive, only a row's own source changes a field that it has filled.
@@ -168,7 +171,7 @@ pub fn Gateway.route(edit self, incoming: Frame) -> List<Frame> {
 fn Gateway.receive(edit self, incoming: Frame) {
   claim identical(@table, old @table)
   claim every id: FrameId {
-    @has_routed(id) == (id == incoming.id or (old self).has_routed(id))
+    @last_routed(id) == (if id == incoming.id { incoming } else { (old self).last_routed(id) })
       and (id == incoming.id or @latest(id) == (old self).latest(id))
   }
 
@@ -180,14 +183,40 @@ fn Gateway.receive(edit self, incoming: Frame) {
 
   edit slot = slot_for(edit @slots, incoming.id)
   slot.merge(incoming)
-  if slot.is_routed { return }
-
-  slot.is_routed = true
-  mark_filled(edit @slots, @table.routes_from(incoming.id))
+  is_first = slot.last_routed is none
+  slot.last_routed = incoming
+  if is_first { mark_filled(edit @slots, @table.routes_from(incoming.id)) }
 }
 
+// Returns each row's status, in the table's order.
+pub fn Gateway.statuses(self) -> List<Status> {
+  claim result.size == @table.routes.size
+  claim every row, route in @table.routes { @has_status(route, result[row]) }
+
+  @table.routes.map(route => {
+    source = @slots.get(route.source.frame)?.last_routed else return :waiting
+    route.status_of(source.unpack(route.source.field))
+  })
+}
+
+pub spec fn Gateway.has_status(self, route: Route, status: Status) -> Bool {
+  value = @latest_value(route) else return status is :waiting
+  if route.is_invalid(value) { return status is :invalid }
+  if route.translate(value) != route.scale.apply(value) { return status is :saturated }
+  status is :good
+}
+
+// The frame with this id that was last given to `route`.
+pub spec fn Gateway.last_routed(self, id: FrameId) -> Frame? { @slots.get(id)?.last_routed }
+
 // Whether this frame has ever been given to `route`.
-pub spec fn Gateway.has_routed(self, id: FrameId) -> Bool { @slots.get(id)?.is_routed else false }
+pub spec fn Gateway.has_routed(self, id: FrameId) -> Bool { @last_routed(id) is not none }
+
+// What the row's source field held when its frame was last routed.
+pub spec fn Gateway.latest_value(self, route: Route) -> Value? {
+  source = @last_routed(route.source.frame) else return none
+  if route.source.field.fits(source.id.bus) { source.unpack(route.source.field) } else { none }
+}
 
 // Whether this bit is in a field that its row has filled.
 pub spec fn Gateway.is_filled(self, id: FrameId, position: Int) -> Bool {

@@ -98,6 +98,50 @@ test "a frame that's its own target keeps other sources' signals, and gets its o
   expect bridge.route(padded(gauges, [0x00, 0x44, 0xf7])) == [padded(gauges, [0x5a, 0x44, 0x77])]
 }
 
+test "a row with no options has a status too, which `remember` doesn't change" {
+  var bridge = Gateway.new(Table.parse(two_signals.replace("8  u8", "8  u4")))
+  bridge.remember(padded(speed, [1]))
+  expect bridge.statuses() == [:waiting, :waiting]
+  _ = bridge.route(padded(speed, [16]))
+  bridge.remember(padded(each(speed, gauges), [1, 1]))
+  expect bridge.statuses() == [:waiting, :saturated]
+  _ = bridge.route(padded(speed, [15]))
+  expect bridge.statuses() == [:waiting, :good]
+}
+
+const coded_signals = """
+  speed    drive:1  0   u16  ->  body:9  0   u8  1/100  0    na=255 valid=0..0xfaff
+  fuel     drive:1  16  u8   ->  body:7  0   u8  1      0    na=0
+  coolant  drive:2  0   u8   ->  body:9  8   i8  1      -40  na=-128
+  gear     drive:2  8   u4   ->  body:9  16  u2  1      0
+  """
+
+fn drive(number: u16, start: [u8]) -> Frame { padded(FrameId.drive(number), start) }
+fn body(number: u16, start: [u8]) -> Frame { padded(FrameId.body(number), start) }
+
+test "a reading saturates short of its code, and an invalid one becomes it" {
+  var bridge = Gateway.new(Table.parse(coded_signals))
+  speeds: List<(u16, u8, Status)> = [
+    (8850, 88, :good),
+    (25450, 254, :good),
+    (25451, 254, :saturated),
+    (64255, 254, :saturated),
+    (64256, 255, :invalid),
+    (65535, 255, :invalid),
+    (0, 0, :good),
+  ]
+
+  for (value, sent, status) in speeds {
+    expect bridge.route(drive(1, value.le_bytes()))[0].payload()[0] == sent
+    expect bridge.statuses()[0] == status
+  }
+
+  expect bridge.route(drive(1, [0, 0, 0]))[1] == body(7, [1])
+  expect bridge.statuses()[1] == :saturated
+  expect bridge.route(drive(1, [0, 0, 255]))[1] == body(7, [255])
+  expect bridge.statuses()[1] == :good
+}
+
 // Returns what a gateway with this one row sends for each of these values.
 fn sent_for(row: Str, values: [u64]) -> List<Value> {
   var bridge = Gateway.new(Table.parse(row))
@@ -108,6 +152,18 @@ fn sent_for(row: Str, values: [u64]) -> List<Value> {
 test "°F becomes °C" {
   expect sent_for("air drive:1 0 u8 -> body:9 0 i8 5/9 -160/9", [0, 32, 33, 212, 255])
     == [-18, 0, 1, 100, 124]
+}
+
+test "na and valid are obeyed with or without a gateway" {
+  row = "s drive:1 0 i8 -> body:9 0 i8 -2 0 na=-128 valid=-100..100"
+  (value, sent) = each((3, -6), (64, -127), (-100, 127), (-101, -128))
+  expect sent_for(row, [u64.wrap(value)]) == [sent]
+
+  routing = Table.parse(row)
+  expect routing.routes[0].translate(value) == sent
+  var target = Frame.zeros(gauges)
+  routing.translate(drive(1, [u8.wrap(value)]), edit target)
+  expect target == body(9, [u8.wrap(sent)])
 }
 
 test "a scale's fraction and an offset's can add up to a tie" {

@@ -33,6 +33,7 @@ pub fn any_frame_is_safe(
   for route in table.routes_from(id) { _ = route.translate(frame.unpack(route.source.field)) }
   _ = bridge.route(frame)
   bridge.remember(frame)
+  _ = bridge.statuses()
   _ = Gateway.new(table).latest(id)
 }
 

@@ -50,6 +50,19 @@ pub fn Route.translate(self, value: Value) -> Value {
   if code == @target.field.format.lowest() { code + 1 } else { code - 1 }
 }
 
+// How far a row's signal can be trusted. The first of these that applies is its status.
+pub type Status =
+  | waiting    // Its source frame has never been routed.
+  | invalid    // Its latest value was outside `valid`.
+  | saturated  // The rounded result had to be changed to fit, or to avoid the code.
+  | good
+
+// The status of a row that has just been given this value.
+pub fn Route.status_of(self, value: Value) -> Status {
+  if not @options.is_real(value) { return :invalid }
+  if @translate(value) == @scale.apply(value) { :good } else { :saturated }
+}
+
 pub spec fn Route.is_invalid(self, value: Value) -> Bool {
   @options.valid is some(range) and (value < range.low or value > range.high)
 }

@@ -5,9 +5,12 @@ must not panic
 import ./frame { Field, Frame, FrameId }
 import ./route { Route }
 
-// A frame's latest contents, whether it has ever been given to `route`, and which of its fields
-// rows have filled. They're kept together so that an incoming frame takes one lookup.
-pub data Slot { frame: Frame, is_routed: Bool = false, filled: List<Field> = [] }
+// These are kept together so that an incoming frame takes one lookup.
+pub data Slot {
+  frame: Frame,                // Its latest contents.
+  last_routed: Frame? = none,  // The frame as it was last given to `route`.
+  filled: List<Field> = [],    // The fields that rows have filled.
+}
 
 pub type Slots = Map<FrameId, Slot>
 
@@ -19,7 +22,7 @@ pub fn slot_for(edit slots: Slots, id: FrameId) -> edit Slot {
 // Takes the arriving bits, apart from those in the filled fields.
 pub fn Slot.merge(edit self, incoming: Frame) {
   proved require incoming.id == @frame.id, every field in @filled { field.fits(@frame.id.bus) }
-  claim @frame.id == incoming.id and @is_routed == old @is_routed and @filled == old @filled
+  claim @frame.id == incoming.id and @last_routed == old @last_routed and @filled == old @filled
   claim is_merged(@frame, incoming, old @frame, @filled)
 
   var merged = incoming
@@ -54,7 +57,7 @@ pub fn mark_filled(edit slots: Slots, routes: [Route]) {
 pub spec fn is_marked(before: Slots, after: Slots, id: FrameId, routes: [Route]) -> Bool {
   blank = Slot { frame: Frame.zeros(id) }
   (was, now) = (before.get(id) else blank, after.get(id) else blank)
-  now.frame == was.frame and now.is_routed == was.is_routed and every field: Field {
+  now.frame == was.frame and now.last_routed == was.last_routed and every field: Field {
     now.filled.has(field)
       == (was.filled.has(field)
         or any route in routes { route.target.frame == id and route.target.field == field })
