@@ -18,7 +18,7 @@ import ./src/route
 import ./src/routing
 import ./src/rows
 import ./src/scale
-import ./src/slots { Slots, mark_filled, slot_for }
+import ./src/slots { Slots, are_kept_for, deliver, first_slots, merge, receive, slot_for }
 
 pub type Value = format.Value
 pub type Width = format.Width
@@ -89,46 +89,44 @@ pub fn load(handle: grants.Readable, name: Str = ".") -> Table fails io.Error | 
 // Routes frames by a table. Several source frames may fill one target, so it remembers the latest
 // contents of every frame, whether it was given them or packed them itself.
 pub type Gateway { pub readonly table: Table, slots: Slots }
-  claim every id, slot in @slots {
-    slot.frame.id == id and if slot.last_routed is some(frame) { frame.id == id }
-  }
-
-  // A slot lists just the fields whose rows' source frames have been routed.
-  claim every id: FrameId {
-    every field: Field {
-      (@slots.get(id) is some(slot) and slot.filled.has(field)) == any route in @table.routes {
-        @has_routed(route.source.frame) and route.target.frame == id and route.target.field == field
-      }
-    }
-  }
+  claim are_kept_for(@slots, @table.routes)
+  claim every route in @table.routes { @tells_truth(route) }
 
 pub fn Gateway.new(take table: Table) -> Gateway {
   claim identical(result.table, old table)
   claim every id: FrameId {
-    result.latest(id) == Frame.zeros(id) and not result.has_routed(id)
+    not result.has_routed(id) and every position: Int {
+      result.is_coded(id, position) or not result.latest(id).bit(position)
+    }
   }
 
-  Gateway { table, slots: Map() }
+  slots = first_slots(table)
+  Gateway { table, slots }
 }
 
-// A frame that it has never seen or packed is all zeros.
+// A frame that it has never seen or packed is all zeros, apart from its fields' codes.
 pub fn Gateway.latest(self, id: FrameId) -> Frame {
   claim result.id == id
 
   @slots.get(id)?.frame else Frame.zeros(id)
 }
 
-// Sets every bit of a frame without routing it, as for a target whose spare bits should be ones.
-// That doesn't change which fields count as filled.
+// Sets a frame's bits without routing it, as for a target whose spare bits should be ones. That
+// changes neither a field with a code, nor which fields count as filled.
 pub fn Gateway.remember(edit self, frame: Frame) {
   claim identical(@table, old @table)
-  claim every id: FrameId {
-    @latest(id) == if id == frame.id { frame } else { (old self).latest(id) }
+  claim every id: FrameId { id == frame.id or @latest(id) == (old self).latest(id) }
+  claim every position: Int {
+    @latest(frame.id).bit(position)
+      == (if @is_coded(frame.id, position) { (old self).latest(frame.id) } else { frame }).bit(
+        position
+      )
   }
 
   claim every id: FrameId { @last_routed(id) == (old self).last_routed(id) }
 
-  slot_for(edit @slots, frame.id).frame = frame
+  edit slot = slot_for(edit @slots, frame.id)
+  slot.frame = merge(frame, slot.frame, slot.coded)
 }
 
 // Returns the frames to send for an incoming one: each target that its signals go to, once, in the
@@ -146,7 +144,7 @@ pub fn Gateway.route(edit self, incoming: Frame) -> List<Frame> {
 
   // Of all the frames that can arrive, only a row's own source changes a field that it has filled.
   claim every route in @table.routes {
-    if (old self).has_routed(route.source.frame) and route.source.frame != incoming.id {
+    if (old self).has_filled(route) and route.source.frame != incoming.id {
       (id, field) = (route.target.frame, route.target.field)
       every position in field.start..field.start + field.format.width {
         @latest(id).bit(position) == (old self).latest(id).bit(position)
@@ -154,38 +152,8 @@ pub fn Gateway.route(edit self, incoming: Frame) -> List<Frame> {
     }
   }
 
-  @receive(incoming)
-  var outgoing = List<Frame>()
-  for id in @table.targets_of(incoming.id) {
-    var target = @latest(id)
-    @table.translate(incoming, edit target)
-    @remember(target)
-    outgoing.push(target)
-  }
-
-  outgoing
-}
-
-// Stores the incoming frame, apart from its filled fields. From now on, the fields that its own
-// rows fill count as filled too.
-fn Gateway.receive(edit self, incoming: Frame) {
-  claim identical(@table, old @table)
-  claim every id: FrameId {
-    @last_routed(id) == (if id == incoming.id { incoming } else { (old self).last_routed(id) })
-      and (id == incoming.id or @latest(id) == (old self).latest(id))
-  }
-
-  claim every position: Int {
-    is_kept = (old self).is_filled(incoming.id, position)
-    @latest(incoming.id).bit(position)
-      == (if is_kept { (old self).latest(incoming.id) } else { incoming }).bit(position)
-  }
-
-  edit slot = slot_for(edit @slots, incoming.id)
-  slot.merge(incoming)
-  is_first = slot.last_routed is none
-  slot.last_routed = incoming
-  if is_first { mark_filled(edit @slots, @table.routes_from(incoming.id)) }
+  receive(edit @slots, @table, incoming)
+  deliver(edit @slots, @table, incoming)
 }
 
 // Returns each row's status, in the table's order.
@@ -218,12 +186,34 @@ pub spec fn Gateway.latest_value(self, route: Route) -> Value? {
   if route.source.field.fits(source.id.bus) { source.unpack(route.source.field) } else { none }
 }
 
+// If the row has a code, its field holds that exactly when its signal is missing, and otherwise
+// holds the latest reading, rescaled.
+pub spec fn Gateway.tells_truth(self, route: Route) -> Bool {
+  code = route.options.na else return true
+  (target, field) = (@latest(route.target.frame), route.target.field)
+  if @latest_value(route) is some(value) and not route.is_invalid(value) {
+    target.holds(field, route.translate(value)) and route.translate(value) != code
+  } else {
+    target.holds(field, code)
+  }
+}
+
+// Whether the row has put a reading or its code in its field.
+pub spec fn Gateway.has_filled(self, route: Route) -> Bool {
+  route.has_code() or @has_routed(route.source.frame)
+}
+
 // Whether this bit is in a field that its row has filled.
 pub spec fn Gateway.is_filled(self, id: FrameId, position: Int) -> Bool {
   any route in @table.routes {
-    @has_routed(route.source.frame)
-      and route.target.frame == id
-      and route.target.field.covers(position)
+    @has_filled(route) and route.target.frame == id and route.target.field.covers(position)
+  }
+}
+
+// Whether this bit is in a field that has a code.
+pub spec fn Gateway.is_coded(self, id: FrameId, position: Int) -> Bool {
+  any route in @table.routes {
+    route.has_code() and route.target.frame == id and route.target.field.covers(position)
   }
 }
 

@@ -119,6 +119,23 @@ const coded_signals = """
 fn drive(number: u16, start: [u8]) -> Frame { padded(FrameId.drive(number), start) }
 fn body(number: u16, start: [u8]) -> Frame { padded(FrameId.body(number), start) }
 
+test "a field holds its code until its signal arrives" {
+  var bridge = Gateway.new(Table.parse(coded_signals))
+  expect bridge.latest(gauges) == body(9, [0xff, 0x80, 0x00])
+  expect bridge.statuses() == [:waiting, :waiting, :waiting, :waiting]
+  expect bridge.route(drive(2, [0x82, 0x09])) == [body(9, [0xff, 0x5a, 0x03])]
+  expect bridge.statuses() == [:waiting, :waiting, :good, :saturated]
+}
+
+test "neither its own frame's arrival nor `remember` changes a field with a code" {
+  var bridge = Gateway.new(Table.parse(coded_signals))
+  bridge.remember(body(9, [0x11, 0x22, 0x33, 0x44]))
+  expect bridge.latest(gauges) == body(9, [0xff, 0x80, 0x33, 0x44])
+  _ = bridge.route(drive(1, [0x92, 0x22, 0x28]))
+  _ = bridge.route(body(9, [0xaa, 0xbb, 0xcc, 0xdd]))
+  expect bridge.latest(gauges) == body(9, [0x58, 0x80, 0xcc, 0xdd])
+}
+
 test "a reading saturates short of its code, and an invalid one becomes it" {
   var bridge = Gateway.new(Table.parse(coded_signals))
   speeds: List<(u16, u8, Status)> = [
@@ -268,7 +285,8 @@ test "a failing disk gives the whole table or an I/O error, and the file stays a
   expect folder.readable.read_text("routes.txt") == text
 }
 
-// The rest of this file is a plain model of SPEC.md, which works on one bit at a time.
+// The rest of this file is a plain model of SPEC.md and README.md, which works on one bit at a
+// time.
 
 type Node = engine_node | brakes_node | dash_node | lamps_node
 
@@ -291,6 +309,19 @@ data Row {
   denominator: Denominator,
   offset: i32,
   offset_denominator: SmallDenominator,
+  missing: Missing?,
+}
+
+// A row's options, drawn so that they keep their rules. `valid` has the bits of its two ends.
+data Missing { is_code_highest: Bool, valid: (u64, u64)? }
+
+fn Missing.options(self, source: Format, target: Format) -> Options {
+  valid = @valid.map(((one, other)) => {
+    (a, b) = (source.from_bits(one), source.from_bits(other))
+    ValidRange { low: min(a, b), high: max(a, b) }
+  })
+
+  Options { na: if @is_code_highest { target.highest() } else { target.lowest() }, valid }
 }
 
 // Keeps the rows whose bits are still free.
@@ -311,7 +342,9 @@ fn sound_routes(rows: [Row]) -> List<Route> {
       offset_denominator: row.offset_denominator,
     }
 
-    routes.push(Route { line: routes.size + 1, signal: "s", source, target, scale })
+    options = row.missing.map(missing => missing.options(row.source.format, row.target.format))
+      else Options {}
+    routes.push(Route { line: routes.size + 1, signal: "s", source, target, scale, options })
   }
 
   routes
@@ -333,13 +366,7 @@ fn plain_read(payload: [u8], field: Field) -> i128 {
 }
 
 fn plain_write(edit payload: List<u8>, field: Field, number: i128) {
-  var lowest = i128(0), highest = i128(0)
-  for k in 0..field.format.width {
-    lowest += min(weight(field.format, k), 0)
-    highest += max(weight(field.format, k), 0)
-  }
-
-  var rest = min(max(number, lowest), highest)
+  var rest = number
   for k in 0..field.format.width {
     at = field.start + k
     payload[at / 8] &= ~(u8(1) << (at % 8))
@@ -348,46 +375,89 @@ fn plain_write(edit payload: List<u8>, field: Field, number: i128) {
   }
 }
 
+// Returns what a row sends for a value, and the status that this gives it.
+fn plain_translate(route: Route, value: i128) -> (i128, Status) {
+  (scale, format, code) = (route.scale, route.target.field.format, route.options.na)
+  if route.options.valid is some(range) and not (range.low <= value <= range.high) {
+    return (code else panic("valid needs na"), :invalid)
+  }
+
+  top = value * scale.numerator * scale.offset_denominator + scale.offset * scale.denominator
+  bottom = i128(scale.denominator) * scale.offset_denominator
+  rounded = top.div_round(bottom, :half_even) else panic("the denominator is positive")
+  var lowest = i128(0), highest = i128(0)
+  for k in 0..format.width {
+    lowest += min(weight(format, k), 0)
+    highest += max(weight(format, k), 0)
+  }
+
+  if code == lowest { lowest += 1 }
+  if code == highest { highest -= 1 }
+  sent = min(max(rounded, lowest), highest)
+  (sent, if sent == rounded { :good } else { :saturated })
+}
+
+type Model { routes: List<Route>, statuses: List<Status>, payloads: Map<FrameId, List<u8>> = Map() }
+
+fn Model.new(routes: [Route]) -> Model {
+  var model = Model { routes, statuses: List.filled(routes.size, Status.waiting) }
+  for route in routes {
+    if route.options.na is some(code) { model.write(route.target, code) }
+  }
+
+  model
+}
+
+fn Model.latest(self, id: FrameId) -> Frame { padded(id, @payloads.get(id) else []) }
+
+fn Model.write(edit self, place: Place, number: i128) {
+  blank = List.filled(place.frame.bus.payload_size, u8(0))
+  plain_write(edit @payloads.get_or_insert(place.frame, blank), place.field, number)
+}
+
+fn Model.store(edit self, frame: Frame, keeps_readings: Bool) {
+  var contents = copy frame.payload()
+  for row, route in @routes {
+    is_kept = route.options.na is not none or (keeps_readings and @statuses[row] != :waiting)
+    if is_kept and route.target.frame == frame.id {
+      earlier = plain_read(@payloads[frame.id], route.target.field)
+      plain_write(edit contents, route.target.field, earlier)
+    }
+  }
+
+  @payloads[frame.id] = contents
+}
+
+fn Model.route(edit self, incoming: Frame) -> List<Frame> {
+  @store(incoming, true)
+  var targets = List<FrameId>()
+  for row, route in copy @routes {
+    if route.source.frame != incoming.id { continue }
+    (sent, status) = plain_translate(route, plain_read(incoming.payload(), route.source.field))
+    @write(route.target, sent)
+    @statuses[row] = status
+    targets.push_unique(route.target.frame)
+  }
+
+  targets.map(id => @latest(id))
+}
+
 type Call = route | remember
 
 test "it routes as the plain model does" (rows: [Row], traffic: [(Call, Node, [u8; 32])]) {
   routes = sound_routes(rows)
-  var bridge = Gateway.new(Table.new(routes)), payloads = Map<FrameId, List<u8>>()
-  var filled_places = Set<Place>()
+  var bridge = Gateway.new(Table.new(routes)), model = Model.new(routes)
   for (call, node, bytes) in traffic {
-    payload = bytes[..node.id().bus.payload_size]
-    if call is :remember {
-      payloads[node.id()] = copy payload
-      bridge.remember(Frame.new(node.id(), payload))
-      continue
+    frame = Frame.new(node.id(), bytes[..node.id().bus.payload_size])
+    match call {
+      :route => expect bridge.route(frame) == model.route(frame)
+      :remember => {
+        bridge.remember(frame)
+        model.store(frame, false)
+      }
     }
 
-    var contents = copy payload
-    for place in filled_places {
-      if place.frame != node.id() { continue }
-      earlier = payloads.get(place.frame) else panic("a row has filled this frame")
-      plain_write(edit contents, place.field, plain_read(earlier, place.field))
-    }
-
-    payloads[node.id()] = contents
-    var targets = List<FrameId>()
-    for route in routes {
-      if route.source.frame != node.id() { continue }
-      scale = route.scale
-      top = plain_read(payload, route.source.field) * scale.numerator * scale.offset_denominator
-        + scale.offset * scale.denominator
-      bottom = i128(scale.denominator) * scale.offset_denominator
-      rounded = top.div_round(bottom, :half_even) else panic("the denominator is positive")
-      id = route.target.frame
-      edit target = payloads.get_or_insert(id, List.filled(id.bus.payload_size, u8(0)))
-      plain_write(edit target, route.target.field, rounded)
-      filled_places.add(route.target)
-      targets.push_unique(id)
-    }
-
-    sent = bridge.route(Frame.new(node.id(), payload))
-    expect sent.map(frame => frame.id) == targets
-    for frame in sent { expect payloads.get(frame.id) == frame.payload() }
-    for id, expected in payloads { expect bridge.latest(id).payload() == expected }
+    expect bridge.statuses() == model.statuses
+    for other in Node.all { expect bridge.latest(other.id()) == model.latest(other.id()) }
   }
 }

@@ -63,6 +63,8 @@ pub fn Route.status_of(self, value: Value) -> Status {
   if @translate(value) == @scale.apply(value) { :good } else { :saturated }
 }
 
+pub spec fn Route.has_code(self) -> Bool { @options.na is not none }
+
 pub spec fn Route.is_invalid(self, value: Value) -> Bool {
   @options.valid is some(range) and (value < range.low or value > range.high)
 }

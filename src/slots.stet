@@ -4,12 +4,14 @@ must not panic
 
 import ./frame { Field, Frame, FrameId }
 import ./route { Route }
+import ./routing { Table }
 
 // These are kept together so that an incoming frame takes one lookup.
 pub data Slot {
   frame: Frame,                // Its latest contents.
   last_routed: Frame? = none,  // The frame as it was last given to `route`.
-  filled: List<Field> = [],    // The fields that rows have filled.
+  filled: List<Field> = [],    // The fields that rows have filled, with a reading or a code.
+  coded: List<Field> = [],     // The fields that have a code, which are filled from the start.
 }
 
 pub type Slots = Map<FrameId, Slot>
@@ -19,20 +21,62 @@ pub fn slot_for(edit slots: Slots, id: FrameId) -> edit Slot {
   slots.get_or_insert_by(id, () => Slot { frame: Frame.zeros(id) })
 }
 
-// Takes the arriving bits, apart from those in the filled fields.
-pub fn Slot.merge(edit self, incoming: Frame) {
-  proved require incoming.id == @frame.id, every field in @filled { field.fits(@frame.id.bus) }
-  claim @frame.id == incoming.id and @last_routed == old @last_routed and @filled == old @filled
-  claim is_merged(@frame, incoming, old @frame, @filled)
+pub spec fn slot_at(slots: Slots, id: FrameId) -> Slot {
+  slots.get(id) else Slot { frame: Frame.zeros(id) }
+}
 
-  var merged = incoming
-  for at, field in @filled {
-    invariant merged.id == incoming.id and is_merged(merged, incoming, @frame, @filled[..at])
+// Each slot holds its own frame, and lists just the fields that it should.
+pub spec fn are_kept_for(slots: Slots, routes: [Route]) -> Bool {
+  every id: FrameId {
+    slot = slot_at(slots, id)
+    slot.frame.id == id
+      and (if slot.last_routed is some(frame) { frame.id == id })
+      and (every field: Field {
+        slot.filled.has(field) == any route in routes {
+          has_filled(slots, route) and route.target.frame == id and route.target.field == field
+        }
+      })
+      and every field: Field {
+        slot.coded.has(field) == any route in routes {
+          route.has_code() and route.target.frame == id and route.target.field == field
+        }
+      }
+  }
+}
 
-    merged.pack(field, @frame.unpack(field))
+pub spec fn has_filled(slots: Slots, route: Route) -> Bool {
+  route.has_code() or slot_at(slots, route.source.frame).last_routed is not none
+}
+
+// Returns a new gateway's slots, in which each field that has a code holds it.
+pub fn first_slots(table: Table) -> Slots {
+  claim are_kept_for(result, table.routes)
+
+  var slots: Slots = Map()
+  for route in table.routes {
+    code = route.options.na else continue
+    edit slot = slot_for(edit slots, route.target.frame)
+    slot.frame.pack(route.target.field, code)
+    slot.filled.push(route.target.field)
+    slot.coded.push(route.target.field)
   }
 
-  @frame = merged
+  slots
+}
+
+// Returns the incoming frame with the earlier one's bits in these fields.
+pub fn merge(incoming: Frame, earlier: Frame, kept: [Field]) -> Frame {
+  proved require incoming.id == earlier.id, every field in kept { field.fits(earlier.id.bus) }
+  claim result.id == incoming.id and is_merged(result, incoming, earlier, kept)
+
+  var merged = incoming
+  for at, field in kept {
+    invariant merged.id == incoming.id and is_merged(merged, incoming, earlier, kept[..at])
+
+    merged.pack(field, earlier.unpack(field))
+  }
+
+  merged
 }
 
 pub spec fn is_merged(merged: Frame, incoming: Frame, earlier: Frame, kept: [Field]) -> Bool {
@@ -42,22 +86,54 @@ pub spec fn is_merged(merged: Frame, incoming: Frame, earlier: Frame, kept: [Fie
   }
 }
 
+// Stores the incoming frame, apart from its filled fields. From now on, the fields that its own
+// rows fill count as filled too.
+pub fn receive(edit slots: Slots, table: Table, incoming: Frame) {
+  proved require are_kept_for(slots, table.routes)
+  claim are_kept_for(slots, table.routes)
+  claim every id: FrameId {
+    (was, now) = (slot_at(old slots, id), slot_at(slots, id))
+    if id == incoming.id {
+      now.last_routed == incoming and is_merged(now.frame, incoming, was.frame, was.filled)
+    } else {
+      now.last_routed == was.last_routed and now.frame == was.frame
+    }
+  }
+
+  edit slot = slot_for(edit slots, incoming.id)
+  slot.frame = merge(incoming, slot.frame, slot.filled)
+  is_first = slot.last_routed is none
+  slot.last_routed = incoming
+  if is_first { mark_filled(edit slots, table.routes_from(incoming.id)) }
+}
+
+// Packs the incoming frame's signals into their targets, and returns those.
+pub fn deliver(edit slots: Slots, table: Table, incoming: Frame) -> List<Frame> {
+  var outgoing = List<Frame>()
+  for id in table.targets_of(incoming.id) {
+    edit slot = slot_for(edit slots, id)
+    table.translate(incoming, edit slot.frame)
+    outgoing.push(slot.frame)
+  }
+
+  outgoing
+}
+
 // Counts these routes' target fields as filled.
-pub fn mark_filled(edit slots: Slots, routes: [Route]) {
+fn mark_filled(edit slots: Slots, routes: [Route]) {
   claim every id: FrameId { is_marked(old slots, slots, id, routes) }
 
   for at, route in routes {
     invariant every id: FrameId { is_marked(old slots, slots, id, routes[..at]) }
 
-    slot_for(edit slots, route.target.frame).filled.push(route.target.field)
+    slot_for(edit slots, route.target.frame).filled.push_unique(route.target.field)
   }
 }
 
 // The frame's slot has gained the fields that these routes fill, and is otherwise as it was.
-pub spec fn is_marked(before: Slots, after: Slots, id: FrameId, routes: [Route]) -> Bool {
-  blank = Slot { frame: Frame.zeros(id) }
-  (was, now) = (before.get(id) else blank, after.get(id) else blank)
-  now.frame == was.frame and now.last_routed == was.last_routed and every field: Field {
+spec fn is_marked(before: Slots, after: Slots, id: FrameId, routes: [Route]) -> Bool {
+  (was, now) = (slot_at(before, id), slot_at(after, id))
+  now == Slot { ..was, filled: now.filled } and every field: Field {
     now.filled.has(field)
       == (was.filled.has(field)
         or any route in routes { route.target.frame == id and route.target.field == field })
