@@ -18,7 +18,11 @@ import ./src/route
 import ./src/routing
 import ./src/rows
 import ./src/scale
-import ./src/slots { Slots, are_kept_for, deliver, first_slots, merge, receive, slot_for }
+import ./src/slots {
+  Slots, are_kept_for, contents, deliver, first_slots, merge, receive, replace_readings,
+  restart_timers, slot_at, slot_for,
+}
+import ./src/timers { Timers, no_deadline }
 
 pub type Value = format.Value
 pub type Width = format.Width
@@ -50,6 +54,8 @@ pub type Problem = problems.Problem
 
 pub type Table = routing.Table
 pub type Refused = routing.Refused
+
+pub type Time = slots.Time
 
 // Reads and checks the table in a file that the host has lent. If the handle is for a folder,
 // `name` says which of its files to read.
@@ -88,33 +94,40 @@ pub fn load(handle: grants.Readable, name: Str = ".") -> Table fails io.Error | 
 
 // Routes frames by a table. Several source frames may fill one target, so it remembers the latest
 // contents of every frame, whether it was given them or packed them itself.
-pub type Gateway { pub readonly table: Table, slots: Slots }
+pub type Gateway {
+  pub readonly table: Table,
+  pub readonly time: Time,
+  slots: Slots,
+  timers: Timers,
+}
   claim are_kept_for(@slots, @table.routes)
   claim every route in @table.routes { @tells_truth(route) }
+  claim every id: FrameId { @routed_at(id) <= @time }
+  claim @timers.row_count == @table.routes.size
+  claim every row, route in @table.routes { @timers.deadlines()[row] == @deadline(route) }
 
 pub fn Gateway.new(take table: Table) -> Gateway {
-  claim identical(result.table, old table)
+  claim identical(result.table, old table) and result.time == 0
   claim every id: FrameId {
     not result.has_routed(id) and every position: Int {
       result.is_coded(id, position) or not result.latest(id).bit(position)
     }
   }
 
-  slots = first_slots(table)
-  Gateway { table, slots }
+  Gateway { time: 0, slots: first_slots(table), timers: Timers.new(table.routes.size), table }
 }
 
 // A frame that it has never seen or packed is all zeros, apart from its fields' codes.
 pub fn Gateway.latest(self, id: FrameId) -> Frame {
   claim result.id == id
 
-  @slots.get(id)?.frame else Frame.zeros(id)
+  contents(@slots, id)
 }
 
 // Sets a frame's bits without routing it, as for a target whose spare bits should be ones. That
 // changes neither a field with a code, nor which fields count as filled.
 pub fn Gateway.remember(edit self, frame: Frame) {
-  claim identical(@table, old @table)
+  claim identical(@table, old @table) and @time == old @time
   claim every id: FrameId { id == frame.id or @latest(id) == (old self).latest(id) }
   claim every position: Int {
     @latest(frame.id).bit(position)
@@ -123,7 +136,7 @@ pub fn Gateway.remember(edit self, frame: Frame) {
       )
   }
 
-  claim every id: FrameId { @last_routed(id) == (old self).last_routed(id) }
+  claim @has_same_arrivals(old self)
 
   edit slot = slot_for(edit @slots, frame.id)
   slot.frame = merge(frame, slot.frame, slot.coded)
@@ -133,13 +146,17 @@ pub fn Gateway.remember(edit self, frame: Frame) {
 // order in which the table first names them. There are none if no row reads this frame.
 // If the incoming frame is itself a target, the fields that rows have filled keep their contents.
 pub fn Gateway.route(edit self, incoming: Frame) -> List<Frame> {
-  claim identical(@table, old @table)
+  claim identical(@table, old @table) and @time == old @time
   claim result.map(target => target.id) == @table.targets_of(incoming.id)
   claim every target in result { @has_packed(incoming, target) }
   claim every id: FrameId { @table.has_delivered(incoming, @latest(id)) }
   claim @keeps_other_bits(old self, incoming)
   claim every id: FrameId {
-    @last_routed(id) == if id == incoming.id { incoming } else { (old self).last_routed(id) }
+    if id == incoming.id {
+      @last_routed(id) == incoming and @routed_at(id) == @time
+    } else {
+      @last_routed(id) == (old self).last_routed(id) and @routed_at(id) == (old self).routed_at(id)
+    }
   }
 
   // Of all the frames that can arrive, only a row's own source changes a field that it has filled.
@@ -152,8 +169,47 @@ pub fn Gateway.route(edit self, incoming: Frame) -> List<Frame> {
     }
   }
 
-  receive(edit @slots, @table, incoming)
+  receive(edit @slots, @table, incoming, @time)
+  restart_timers(edit @timers, @slots, @table, incoming.id, @time)
   deliver(edit @slots, @table, incoming)
+}
+
+// Gives the gateway the time, in milliseconds. One that's earlier than its own changes nothing.
+// Returns the frames to send: each target in which a real reading has just been replaced by its
+// code, once, in the table's order of the rows that lost a reading.
+pub fn Gateway.advance_to(edit self, time: Int) -> List<Frame> {
+  claim identical(@table, old @table) and @time == max(time, old @time)
+  claim @has_same_arrivals(old self)
+  claim if time <= old @time { result.is_empty() and identical(self, old self) }
+
+  // No bit changes outside the fields that go stale.
+  claim every id: FrameId {
+    every position: Int {
+      @latest(id).bit(position) == (old self).latest(id).bit(position)
+        or any route in @table.routes {
+          route.target.frame == id
+            and route.target.field.covers(position)
+            and @is_stale(route)
+            and not (old self).is_stale(route)
+        }
+    }
+  }
+
+  claim every target in result { target == @latest(target.id) }
+  claim every id: FrameId {
+    result.any(target => target.id == id) == (@first_loss(old self, id) < @table.routes.size)
+  }
+
+  claim every i in 0..result.size {
+    every j in 0..i {
+      @first_loss(old self, result[j].id) < @first_loss(old self, result[i].id)
+    }
+  }
+
+  if time <= @time { return [] }
+  @time = time
+  stale = @timers.take_passed(u64(time))
+  replace_readings(edit @slots, @table, stale)
 }
 
 // Returns each row's status, in the table's order.
@@ -162,13 +218,16 @@ pub fn Gateway.statuses(self) -> List<Status> {
   claim every row, route in @table.routes { @has_status(route, result[row]) }
 
   @table.routes.map(route => {
-    source = @slots.get(route.source.frame)?.last_routed else return :waiting
+    slot = @slots.get(route.source.frame) else return :waiting
+    source = slot.last_routed else return :waiting
+    if route.options.timeout is some(ms) and @time - slot.routed_at > ms { return :stale }
     route.status_of(source.unpack(route.source.field))
   })
 }
 
 pub spec fn Gateway.has_status(self, route: Route, status: Status) -> Bool {
   value = @latest_value(route) else return status is :waiting
+  if @is_stale(route) { return status is :stale }
   if route.is_invalid(value) { return status is :invalid }
   if route.translate(value) != route.scale.apply(value) { return status is :saturated }
   status is :good
@@ -176,6 +235,15 @@ pub spec fn Gateway.has_status(self, route: Route, status: Status) -> Bool {
 
 // The frame with this id that was last given to `route`.
 pub spec fn Gateway.last_routed(self, id: FrameId) -> Frame? { @slots.get(id)?.last_routed }
+
+// The gateway's time when that was.
+pub spec fn Gateway.routed_at(self, id: FrameId) -> Int { slot_at(@slots, id).routed_at }
+
+pub spec fn Gateway.has_same_arrivals(self, before: Gateway) -> Bool {
+  every id: FrameId {
+    @last_routed(id) == before.last_routed(id) and @routed_at(id) == before.routed_at(id)
+  }
+}
 
 // Whether this frame has ever been given to `route`.
 pub spec fn Gateway.has_routed(self, id: FrameId) -> Bool { @last_routed(id) is not none }
@@ -186,12 +254,39 @@ pub spec fn Gateway.latest_value(self, route: Route) -> Value? {
   if route.source.field.fits(source.id.bus) { source.unpack(route.source.field) } else { none }
 }
 
+pub spec fn Gateway.is_stale(self, route: Route) -> Bool {
+  id = route.source.frame
+  route.options.timeout is some(ms) and @has_routed(id) and @time - @routed_at(id) > ms
+}
+
+// A row's timer is running just while its signal has yet to go stale.
+spec fn Gateway.deadline(self, route: Route) -> Int {
+  id = route.source.frame
+  ms = route.options.timeout else return no_deadline
+  if not @has_routed(id) or @is_stale(route) { return no_deadline }
+  @routed_at(id) + ms
+}
+
+// The row's latest value, unless its signal is waiting, stale or invalid.
+pub spec fn Gateway.reading(self, route: Route) -> Value? {
+  value = @latest_value(route) else return none
+  if @is_stale(route) or route.is_invalid(value) { none } else { value }
+}
+
+// The position of the first row that had a reading in this target and has none now, or else the
+// number of rows.
+pub spec fn Gateway.first_loss(self, before: Gateway, id: FrameId) -> Int {
+  @table.routes.find_where(route => {
+    route.target.frame == id and before.reading(route) is not none and @reading(route) is none
+  }) else @table.routes.size
+}
+
 // If the row has a code, its field holds that exactly when its signal is missing, and otherwise
 // holds the latest reading, rescaled.
 pub spec fn Gateway.tells_truth(self, route: Route) -> Bool {
   code = route.options.na else return true
   (target, field) = (@latest(route.target.frame), route.target.field)
-  if @latest_value(route) is some(value) and not route.is_invalid(value) {
+  if @reading(route) is some(value) {
     target.holds(field, route.translate(value)) and route.translate(value) != code
   } else {
     target.holds(field, code)

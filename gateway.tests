@@ -110,9 +110,9 @@ test "a row with no options has a status too, which `remember` doesn't change" {
 }
 
 const coded_signals = """
-  speed    drive:1  0   u16  ->  body:9  0   u8  1/100  0    na=255 valid=0..0xfaff
-  fuel     drive:1  16  u8   ->  body:7  0   u8  1      0    na=0
-  coolant  drive:2  0   u8   ->  body:9  8   i8  1      -40  na=-128
+  speed    drive:1  0   u16  ->  body:9  0   u8  1/100  0    na=255 valid=0..0xfaff timeout=100
+  fuel     drive:1  16  u8   ->  body:7  0   u8  1      0    na=0 timeout=100
+  coolant  drive:2  0   u8   ->  body:9  8   i8  1      -40  timeout=500 na=-128
   gear     drive:2  8   u4   ->  body:9  16  u2  1      0
   """
 
@@ -124,6 +124,7 @@ test "a field holds its code until its signal arrives" {
   expect bridge.latest(gauges) == body(9, [0xff, 0x80, 0x00])
   expect bridge.statuses() == [:waiting, :waiting, :waiting, :waiting]
   expect bridge.route(drive(2, [0x82, 0x09])) == [body(9, [0xff, 0x5a, 0x03])]
+  expect bridge.advance_to(400).is_empty()
   expect bridge.statuses() == [:waiting, :waiting, :good, :saturated]
 }
 
@@ -134,6 +135,48 @@ test "neither its own frame's arrival nor `remember` changes a field with a code
   _ = bridge.route(drive(1, [0x92, 0x22, 0x28]))
   _ = bridge.route(body(9, [0xaa, 0xbb, 0xcc, 0xdd]))
   expect bridge.latest(gauges) == body(9, [0x58, 0x80, 0xcc, 0xdd])
+
+  // Nor does remembering its source put off its timeout.
+  expect bridge.advance_to(100).is_empty()
+  bridge.remember(drive(1, [0x92, 0x22, 0x28]))
+  expect bridge.advance_to(101) == [body(9, [0xff, 0x80, 0xcc, 0xdd]), body(7, [0x00])]
+}
+
+test "a signal goes stale just after its timeout, and the next reading restores it" {
+  var bridge = Gateway.new(Table.parse(coded_signals))
+  expect bridge.advance_to(1000).is_empty()
+  expect bridge.route(drive(1, [0x92, 0x22, 0x28]))
+    == [body(9, [0x58, 0x80, 0x00]), body(7, [0x28])]
+  _ = bridge.route(drive(2, [0x82, 0x02]))
+  expect bridge.advance_to(1100).is_empty()
+  expect bridge.advance_to(1101) == [body(9, [0xff, 0x5a, 0x02]), body(7, [0x00])]
+  expect bridge.advance_to(1102).is_empty()
+  expect bridge.advance_to(1501) == [body(9, [0xff, 0x80, 0x02])]
+  expect bridge.statuses() == [:stale, :stale, :stale, :good]
+  expect bridge.route(drive(1, [0x92, 0x22, 0x28]))
+    == [body(9, [0x58, 0x80, 0x02]), body(7, [0x28])]
+}
+
+test "only the rows that lose a reading set the targets' order, and time never goes back" {
+  var bridge = Gateway.new(Table.parse(coded_signals))
+  _ = bridge.route(drive(1, [0xff, 0xff, 0x28]))
+  _ = bridge.route(drive(2, [0x82, 0x02]))
+  expect bridge.advance_to(501) == [body(7, [0x00]), body(9, [0xff, 0x80, 0x02])]
+  expect bridge.statuses()[0] == :stale
+  expect bridge.advance_to(each(50, Int.min_value())).is_empty()
+  _ = bridge.route(drive(1, [0x92, 0x22, 0x28]))
+  _ = bridge.route(drive(2, [0x82, 0x02]))
+  expect bridge.advance_to(601).is_empty()
+  expect bridge.advance_to(2000) == [body(9, [0xff, 0x80, 0x02]), body(7, [0x00])]
+}
+
+test "the largest code, timeout and time" {
+  row = "s drive:1 0 u64 -> body:9 0 u64 1 0 na=0xffffffffffffffff timeout=9223372036854775807"
+  var bridge = Gateway.new(Table.parse(row))
+  _ = bridge.advance_to(each(5, Int.max_value()))
+  expect bridge.route(drive(1, [0xff; 8])) == [body(9, (u64.max_value() - 1).le_bytes())]
+  expect bridge.advance_to(Int.max_value()).is_empty()
+  expect bridge.statuses() == [:saturated]
 }
 
 test "a reading saturates short of its code, and an invalid one becomes it" {
@@ -312,8 +355,12 @@ data Row {
   missing: Missing?,
 }
 
+// These are short, so that a step often ends just at a deadline or just after it.
+type Timeout = Int where 1 <= it <= 6
+type Wait = Int where -2 <= it <= 4
+
 // A row's options, drawn so that they keep their rules. `valid` has the bits of its two ends.
-data Missing { is_code_highest: Bool, valid: (u64, u64)? }
+data Missing { is_code_highest: Bool, valid: (u64, u64)?, timeout: Timeout? }
 
 fn Missing.options(self, source: Format, target: Format) -> Options {
   valid = @valid.map(((one, other)) => {
@@ -321,7 +368,11 @@ fn Missing.options(self, source: Format, target: Format) -> Options {
     ValidRange { low: min(a, b), high: max(a, b) }
   })
 
-  Options { na: if @is_code_highest { target.highest() } else { target.lowest() }, valid }
+  Options {
+    na: if @is_code_highest { target.highest() } else { target.lowest() },
+    valid,
+    timeout: @timeout,
+  }
 }
 
 // Keeps the rows whose bits are still free.
@@ -397,7 +448,13 @@ fn plain_translate(route: Route, value: i128) -> (i128, Status) {
   (sent, if sent == rounded { :good } else { :saturated })
 }
 
-type Model { routes: List<Route>, statuses: List<Status>, payloads: Map<FrameId, List<u8>> = Map() }
+type Model {
+  routes: List<Route>,
+  statuses: List<Status>,
+  payloads: Map<FrameId, List<u8>> = Map(),
+  time: Int = 0,
+  arrivals: Map<FrameId, Int> = Map(),
+}
 
 fn Model.new(routes: [Route]) -> Model {
   var model = Model { routes, statuses: List.filled(routes.size, Status.waiting) }
@@ -430,6 +487,7 @@ fn Model.store(edit self, frame: Frame, keeps_readings: Bool) {
 
 fn Model.route(edit self, incoming: Frame) -> List<Frame> {
   @store(incoming, true)
+  @arrivals[incoming.id] = @time
   var targets = List<FrameId>()
   for row, route in copy @routes {
     if route.source.frame != incoming.id { continue }
@@ -442,12 +500,31 @@ fn Model.route(edit self, incoming: Frame) -> List<Frame> {
   targets.map(id => @latest(id))
 }
 
+fn Model.advance_to(edit self, time: Int) -> List<Frame> {
+  @time = max(@time, time)
+  var targets = List<FrameId>()
+  for row, route in copy @routes {
+    arrival = @arrivals.get(route.source.frame) else continue
+    timeout = route.options.timeout else continue
+    if @time - arrival <= timeout { continue }
+    if @statuses[row] is :good | :saturated { targets.push_unique(route.target.frame) }
+    @write(route.target, route.options.na else panic("timeout needs na"))
+    @statuses[row] = :stale
+  }
+
+  targets.map(id => @latest(id))
+}
+
 type Call = route | remember
 
-test "it routes as the plain model does" (rows: [Row], traffic: [(Call, Node, [u8; 32])]) {
+test "it routes as the plain model does" (rows: [Row], traffic: [(Wait, Call, Node, [u8; 32])]) {
   routes = sound_routes(rows)
   var bridge = Gateway.new(Table.new(routes)), model = Model.new(routes)
-  for (call, node, bytes) in traffic {
+  for (wait, call, node, bytes) in traffic {
+    time = model.time + wait
+    expect bridge.advance_to(time) == model.advance_to(time)
+    expect_same(bridge, model)
+
     frame = Frame.new(node.id(), bytes[..node.id().bus.payload_size])
     match call {
       :route => expect bridge.route(frame) == model.route(frame)
@@ -457,7 +534,11 @@ test "it routes as the plain model does" (rows: [Row], traffic: [(Call, Node, [u
       }
     }
 
-    expect bridge.statuses() == model.statuses
-    for other in Node.all { expect bridge.latest(other.id()) == model.latest(other.id()) }
+    expect_same(bridge, model)
   }
+}
+
+fn expect_same(bridge: Gateway, model: Model) {
+  expect bridge.statuses() == model.statuses
+  for node in Node.all { expect bridge.latest(node.id()) == model.latest(node.id()) }
 }

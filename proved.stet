@@ -4,7 +4,7 @@ import grants
 import ./gateway { Field, Frame, FrameId, Gateway, Route, Table }
 
 // `must not panic` lets a function have a `require`, which would make its caller panic instead.
-// These functions show that a host can pass any table, any frame and any field that fits.
+// These functions show that a host can pass any table, frame or time, and any field that fits.
 
 pub fn any_file_is_safe(handle: grants.Readable, name: Str) {
   claim never panics
@@ -24,6 +24,7 @@ pub fn any_frame_is_safe(
   edit bridge: Gateway,
   id: FrameId,
   payload: [u8],
+  time: Int,
   edit target: Frame,
 ) {
   claim never panics
@@ -33,6 +34,7 @@ pub fn any_frame_is_safe(
   for route in table.routes_from(id) { _ = route.translate(frame.unpack(route.source.field)) }
   _ = bridge.route(frame)
   bridge.remember(frame)
+  _ = bridge.advance_to(time)
   _ = bridge.statuses()
   _ = Gateway.new(table).latest(id)
 }

@@ -7,12 +7,16 @@ import ./format { Format, Value }
 // The source values that are real readings, ends included.
 pub data ValidRange { low: Value, high: Value }
 
-// `na` is the target's code for "not available". Without `valid`, every value is a real reading.
-pub data Options { na: Value? = none, valid: ValidRange? = none }
+pub data Options {
+  na: Value? = none,          // The target's code for "not available".
+  valid: ValidRange? = none,  // Without it, every value is a real reading.
+  timeout: Int? = none,       // The signal is stale once it's more than this many milliseconds old.
+}
 
 pub table OptionName | rule: Str {
   na                 | "must be the lowest or highest value of the target's type"
   valid              | "needs na, and must be LOW..HIGH in the source's type, with LOW no more than HIGH"
+  timeout            | "needs na, and must be from 1 to 2^63 - 1"
 }
 
 // Whether this option is left out, or else keeps its rule in a row with these two formats.
@@ -25,6 +29,10 @@ internal fn Options.keeps_rule(self, name: OptionName, source: Format, target: F
     :valid => {
       range = @valid else return true
       @na is not none and source.lowest() <= range.low <= range.high <= source.highest()
+    }
+    :timeout => {
+      ms = @timeout else return true
+      @na is not none and ms >= 1
     }
   }
 }

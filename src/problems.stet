@@ -61,11 +61,14 @@ pub spec fn breaks_rule(route: Route, option: OptionName) -> Bool {
         or not source.holds(range.high)
         or range.low > range.high
     }
+    :timeout => options.timeout is some(ms) and (options.na is none or ms <= 0)
   }
 }
 
 pub spec fn has_sound_options(route: Route) -> Bool {
-  not breaks_rule(route, :na) and not breaks_rule(route, :valid)
+  not breaks_rule(route, :na)
+    and not breaks_rule(route, :valid)
+    and not breaks_rule(route, :timeout)
 }
 
 // Every field is inside its frame, no two overlap, whether they're sources or targets, and every

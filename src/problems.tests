@@ -76,6 +76,13 @@ test "a valid range needs a code, and rises within the source's type" {
     == [bad_code, bad_range]
 }
 
+test "a timeout needs a code, and is at least 1" {
+  bad_timeout = "line 3's option timeout needs na, and must be from 1 to 2^63 - 1"
+  expect report_on_options(Options { na: 127, timeout: each(1, Int.max_value()) }).is_empty()
+  expect report_on_options(Options { na: 127, timeout: each(0, -1) }) == [bad_timeout]
+  expect report_on_options(Options { timeout: each(0, 5) }) == [bad_timeout]
+}
+
 // There are only two frames, so that fields often meet.
 data Spot { is_body: Bool, start: u8, width: Width }
 

@@ -53,6 +53,7 @@ pub fn Route.translate(self, value: Value) -> Value {
 // How far a row's signal can be trusted. The first of these that applies is its status.
 pub type Status =
   | waiting    // Its source frame has never been routed.
+  | stale      // More than `timeout` has passed since that frame was last routed.
   | invalid    // Its latest value was outside `valid`.
   | saturated  // The rounded result had to be changed to fit, or to avoid the code.
   | good

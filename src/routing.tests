@@ -205,6 +205,9 @@ test "a bad option refuses its line alone, and the refusal names it" {
     ("na=", ` has "na=" `),
     ("NA=127", ` has "NA=127" `),
     ("na=127 na=127", ` has "na=127" `),
+    ("timeout=5", "'s option timeout "),
+    ("na=127 timeout=0", "'s option timeout "),
+    ("na=127 timeout=9223372036854775808", ` has "timeout=9223372036854775808" `),
     ("valid=0..9", "'s option valid "),
     ("na=127 valid=9..0", "'s option valid "),
     ("na=127 valid=0..256", "'s option valid "),

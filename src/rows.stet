@@ -28,7 +28,7 @@ pub table Expected | description: Str {
   scale            | "a scale such as 3 or -5/9, of signed 64-bit integers and with no 0 after the /"
   offset           | "an offset such as -40 or -160/9, of 64-bit integers and with 1 to 2^63 - 1 after the /"
   comment          | "plain text in a comment, where a line break could hide a row"
-  option           | "na=CODE or valid=LOW..HIGH, each at most once and with 64-bit integers"
+  option           | "na=CODE, valid=LOW..HIGH or timeout=MS, each at most once, with 64-bit integers and MS below 2^63"
 }
 
 pub data Malformed { line: Size, expected: Expected, found: Text }
@@ -284,6 +284,10 @@ fn with_option(given: Options, word: Str) -> Options? {
   match name {
     "na" if given.na is none => Options { ..given, na: try parse_number(text) }
     "valid" if given.valid is none => Options { ..given, valid: try parse_range(text) }
+    "timeout" if given.timeout is none => Options {
+      ..given,
+      timeout: try Int.of(try parse_number(text)),
+    }
     else => none
   }
 }

@@ -122,8 +122,9 @@ test "a row with a word too few, or without its arrow" {
 fn options_in(words: Str) -> Options { only_route("{coolant} {words}").options }
 
 test "options come in any order" {
-  expect options_in(each("na=-128 valid=0..0xfaff", "valid=0..64255\tna=-128# note"))
-    == Options { na: -128, valid: ValidRange { low: 0, high: 0xfaff } }
+  expect options_in(
+    each("na=-128 valid=0..0xfaff timeout=16", "timeout=0x10 valid=0..64255\tna=-128# note")
+  ) == Options { na: -128, valid: ValidRange { low: 0, high: 0xfaff }, timeout: 16 }
 }
 
 test "the ways to write an option's number" {
@@ -173,11 +174,17 @@ test "a bad number in an option" {
     "-9223372036854775809",
   )
 
-  expect_bad_option("", each("na={number}", "valid={number}..1", "valid=1..{number}"))
+  expect_bad_option(
+    "",
+    each("na={number}", "valid={number}..1", "valid=1..{number}", "timeout={number}"),
+  )
 }
 
 test "an option can't be given twice, even with the same value" {
-  expect_bad_option("na=127 valid=0..9", each("na=127", "na=-128", "valid=0..9"))
+  expect_bad_option(
+    "na=127 valid=0..9 timeout=5",
+    each("na=127", "na=-128", "valid=0..9", "timeout=5"),
+  )
 }
 
 test "a row with several mistakes is reported by its first" {
@@ -236,6 +243,7 @@ test "any options that are written are read back" (given: Options, is_reversed: 
   var words = List<Text>()
   if given.na is some(code) { words.push("na={code}") }
   if given.valid is some(range) { words.push("valid={range.low}..{range.high}") }
+  if given.timeout is some(ms) { words.push("timeout={ms}") }
   if is_reversed { words.reverse() }
   expect options_in(words.join(" ")) == given
 }

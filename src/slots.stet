@@ -5,13 +5,20 @@ must not panic
 import ./frame { Field, Frame, FrameId }
 import ./route { Route }
 import ./routing { Table }
+import ./timers { Timers }
+
+// Whole milliseconds, on the host's clock.
+pub type Time = Int where it >= 0
 
 // These are kept together so that an incoming frame takes one lookup.
 pub data Slot {
   frame: Frame,                // Its latest contents.
   last_routed: Frame? = none,  // The frame as it was last given to `route`.
-  filled: List<Field> = [],    // The fields that rows have filled, with a reading or a code.
-  coded: List<Field> = [],     // The fields that have a code, which are filled from the start.
+  routed_at: Time = 0,         // When that was.
+  // The positions in the table of the rows that read it and have a timeout.
+  timed_rows: List<Size> = [],
+  filled: List<Field> = [],  // The fields that rows have filled, with a reading or a code.
+  coded: List<Field> = [],   // The fields that have a code, which are filled from the start.
 }
 
 pub type Slots = Map<FrameId, Slot>
@@ -21,11 +28,13 @@ pub fn slot_for(edit slots: Slots, id: FrameId) -> edit Slot {
   slots.get_or_insert_by(id, () => Slot { frame: Frame.zeros(id) })
 }
 
+pub fn contents(slots: Slots, id: FrameId) -> Frame { slots.get(id)?.frame else Frame.zeros(id) }
+
 pub spec fn slot_at(slots: Slots, id: FrameId) -> Slot {
   slots.get(id) else Slot { frame: Frame.zeros(id) }
 }
 
-// Each slot holds its own frame, and lists just the fields that it should.
+// Each slot holds its own frame, and lists just the fields and rows that it should.
 pub spec fn are_kept_for(slots: Slots, routes: [Route]) -> Bool {
   every id: FrameId {
     slot = slot_at(slots, id)
@@ -35,6 +44,12 @@ pub spec fn are_kept_for(slots: Slots, routes: [Route]) -> Bool {
         slot.filled.has(field) == any route in routes {
           has_filled(slots, route) and route.target.frame == id and route.target.field == field
         }
+      })
+      and (every row: Size {
+        slot.timed_rows.has(row)
+          == (row < routes.size
+            and routes[row].source.frame == id
+            and routes[row].options.timeout is not none)
       })
       and every field: Field {
         slot.coded.has(field) == any route in routes {
@@ -53,7 +68,11 @@ pub fn first_slots(table: Table) -> Slots {
   claim are_kept_for(result, table.routes)
 
   var slots: Slots = Map()
-  for route in table.routes {
+  for row, route in table.routes {
+    if route.options.timeout is not none {
+      slot_for(edit slots, route.source.frame).timed_rows.push(row)
+    }
+
     code = route.options.na else continue
     edit slot = slot_for(edit slots, route.target.frame)
     slot.frame.pack(route.target.field, code)
@@ -88,15 +107,19 @@ pub spec fn is_merged(merged: Frame, incoming: Frame, earlier: Frame, kept: [Fie
 
 // Stores the incoming frame, apart from its filled fields. From now on, the fields that its own
 // rows fill count as filled too.
-pub fn receive(edit slots: Slots, table: Table, incoming: Frame) {
+pub fn receive(edit slots: Slots, table: Table, incoming: Frame, time: Time) {
   proved require are_kept_for(slots, table.routes)
   claim are_kept_for(slots, table.routes)
   claim every id: FrameId {
     (was, now) = (slot_at(old slots, id), slot_at(slots, id))
     if id == incoming.id {
-      now.last_routed == incoming and is_merged(now.frame, incoming, was.frame, was.filled)
+      now.last_routed == incoming
+        and now.routed_at == time
+        and is_merged(now.frame, incoming, was.frame, was.filled)
     } else {
-      now.last_routed == was.last_routed and now.frame == was.frame
+      now.last_routed == was.last_routed
+        and now.routed_at == was.routed_at
+        and now.frame == was.frame
     }
   }
 
@@ -104,6 +127,7 @@ pub fn receive(edit slots: Slots, table: Table, incoming: Frame) {
   slot.frame = merge(incoming, slot.frame, slot.filled)
   is_first = slot.last_routed is none
   slot.last_routed = incoming
+  slot.routed_at = time
   if is_first { mark_filled(edit slots, table.routes_from(incoming.id)) }
 }
 
@@ -117,6 +141,30 @@ pub fn deliver(edit slots: Slots, table: Table, incoming: Frame) -> List<Frame> 
   }
 
   outgoing
+}
+
+// Starts the timeouts of the rows that read this frame again.
+pub fn restart_timers(edit timers: Timers, slots: Slots, table: Table, id: FrameId, time: Time) {
+  slot = slots.get(id) else return
+  for row in slot.timed_rows {
+    if table.routes[row].options.timeout is some(ms) { timers.set(row, u64(time) + u64(ms)) }
+  }
+}
+
+// Puts these rows' codes in their fields. Returns each target in which that replaced a real
+// reading, once, in the order of the rows that lost one.
+pub fn replace_readings(edit slots: Slots, table: Table, rows: [Size]) -> List<Frame> {
+  var targets = Set<FrameId>()
+  for row in rows {
+    route = table.routes[row]
+    edit slot = slot_for(edit slots, route.target.frame)
+    if route.options.na is some(code) and slot.frame.unpack(route.target.field) != code {
+      slot.frame.pack(route.target.field, code)
+      targets.add(route.target.frame)
+    }
+  }
+
+  targets.keys().map(id => contents(slots, id))
 }
 
 // Counts these routes' target fields as filled.
