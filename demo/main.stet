@@ -1,5 +1,5 @@
 // A small test bench. It loads the table that its argument names, such as demo/routes.txt, and
-// routes a frame from each bus.
+// routes a frame from each bus. Then a sensor fails, and the engine falls silent.
 import cli
 import gateway { Field, Format, Frame, FrameId, Gateway }
 import grants
@@ -18,6 +18,7 @@ fn main() -> u8 {
 
   // The dashboard's frame has ones in the bits that no row fills.
   bridge.remember(Frame.new(FrameId.body(0x20), [0xff; 8]))
+  log_statuses(bridge)
 
   // 88.5 km/h is a tie, and 135 °C is too hot for the dashboard's field.
   var engine = Frame.zeros(FrameId.drive(0x101))
@@ -26,7 +27,32 @@ fn main() -> u8 {
   route_and_log(edit bridge, engine)
 
   route_and_log(edit bridge, Frame.new(FrameId.body(0x31), [120, 0, 0, 0, 0, 0, 0, 0]))
+  log_statuses(bridge)
+
+  // The speed sensor fails, so the dashboard gets the code for "not available".
+  advance_and_log(edit bridge, 50)
+  engine.pack(Field { start: 0, format: Format.unsigned(16) }, 0xffff)
+  route_and_log(edit bridge, engine)
+  log_statuses(bridge)
+
+  // Nothing more comes from the engine, so the last temperature is withdrawn too.
+  advance_and_log(edit bridge, 600)
+  log_statuses(bridge)
   0
+}
+
+fn advance_and_log(edit bridge: Gateway, time: Int) {
+  Console.print("at  {time} ms")
+  for outgoing in bridge.advance_to(time) { Console.print("out {outgoing}") }
+}
+
+fn log_statuses(bridge: Gateway) {
+  var line = "now"
+  for row, status in bridge.statuses() {
+    line.add(" {bridge.table.routes[row].signal}={status.name}")
+  }
+
+  Console.print(line)
 }
 
 fn route_and_log(edit bridge: Gateway, incoming: Frame) {

@@ -17,10 +17,11 @@ fn run_with_table(text: Str) -> (Int, List<Text>) {
 
 const sample: [u8] = embed "routes.txt"
 
-test "the sample table routes a frame each way" {
+test "the sample table routes a frame each way, and then loses the engine's signals" {
   (code, lines) = run_with_table(sample.utf8_lossy())
   expect code == 0
   expect lines == [
+    "now road_speed=waiting coolant=waiting cruise_speed=waiting",
     "in  drive:0x101 9222d606" + "00".repeat(28),
     "    road_speed: 8850 -> 88",
     "    coolant: 1750 -> 127",
@@ -28,6 +29,16 @@ test "the sample table routes a frame each way" {
     "in  body:0x31 7800000000000000",
     "    cruise_speed: 120 -> 12000",
     "out drive:0x200 0000000000000000ee02" + "00".repeat(22),
+    "now road_speed=good coolant=saturated cruise_speed=good",
+    "at  50 ms",
+    "in  drive:0x101 ffffd606" + "00".repeat(28),
+    "    road_speed: 65535 -> 255",
+    "    coolant: 1750 -> 127",
+    "out body:0x20 ff7fffffffffffff",
+    "now road_speed=invalid coolant=saturated cruise_speed=good",
+    "at  600 ms",
+    "out body:0x20 ff80ffffffffffff",
+    "now road_speed=stale coolant=stale cruise_speed=good",
   ]
 }
 
