@@ -19,8 +19,8 @@ import ./src/routing
 import ./src/rows
 import ./src/scale
 import ./src/slots {
-  Slots, are_kept_for, contents, deliver, first_slots, merge, receive, replace_readings,
-  restart_timers, slot_at, slot_for,
+  Slots, are_kept_for, contents, deliver, first_slots, merge, receive, replace_readings, slot_at,
+  slot_for,
 }
 import ./src/timers { Timers, no_deadline }
 
@@ -169,8 +169,7 @@ pub fn Gateway.route(edit self, incoming: Frame) -> List<Frame> {
     }
   }
 
-  receive(edit @slots, @table, incoming, @time)
-  restart_timers(edit @timers, @slots, @table, incoming.id, @time)
+  receive(edit @slots, edit @timers, @table, incoming, @time)
   deliver(edit @slots, @table, incoming)
 }
 

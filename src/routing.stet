@@ -46,9 +46,15 @@ pub fn Table.new(routes: [Route]) -> Table fails Refused {
     names_faults(listed, routes) and every problem in listed { problem is not :malformed(_) }
   }
 
+  checked(routes)
+}
+
+// It takes the list, so that the routes which `parse` has read needn't be copied.
+fn checked(take routes: List<Route>) -> Table fails Refused {
   found = problems.find(routes)
   if not found.is_empty() { fail Refused { problems: found } }
-  Table { routes, by_source: routes.group_by(route => route.source.frame) }
+  by_source = routes.group_by(route => route.source.frame)
+  Table { routes, by_source }
 }
 
 // Reads a table's text. A refusal lists the lines that can't be read, and then the problems of the
@@ -70,7 +76,7 @@ pub fn Table.parse(text: Str) -> Table fails Refused {
   claim if fails refused { refused.is_right_for(text) }
 
   (routes, mistakes) = rows.parse(text)
-  if mistakes.is_empty() { return Table.new(routes) }
+  if mistakes.is_empty() { return checked(routes) }
   fail Refused {
     problems: mistakes.map(mistake => Problem.malformed(mistake)) + problems.find(routes),
   }

@@ -105,9 +105,9 @@ pub spec fn is_merged(merged: Frame, incoming: Frame, earlier: Frame, kept: [Fie
   }
 }
 
-// Stores the incoming frame, apart from its filled fields. From now on, the fields that its own
-// rows fill count as filled too.
-pub fn receive(edit slots: Slots, table: Table, incoming: Frame, time: Time) {
+// Stores the incoming frame, apart from its filled fields, and restarts its rows' timers. From now
+// on, the fields that its own rows fill count as filled too.
+pub fn receive(edit slots: Slots, edit timers: Timers, table: Table, incoming: Frame, time: Time) {
   proved require are_kept_for(slots, table.routes)
   claim are_kept_for(slots, table.routes)
   claim every id: FrameId {
@@ -128,7 +128,14 @@ pub fn receive(edit slots: Slots, table: Table, incoming: Frame, time: Time) {
   is_first = slot.last_routed is none
   slot.last_routed = incoming
   slot.routed_at = time
+  restart_timers(edit timers, table.routes, slot.timed_rows, time)
   if is_first { mark_filled(edit slots, table.routes_from(incoming.id)) }
+}
+
+fn restart_timers(edit timers: Timers, routes: [Route], rows: [Size], time: Time) {
+  for row in rows {
+    if routes[row].options.timeout is some(ms) { timers.set(row, u64(time) + u64(ms)) }
+  }
 }
 
 // Packs the incoming frame's signals into their targets, and returns those.
@@ -141,14 +148,6 @@ pub fn deliver(edit slots: Slots, table: Table, incoming: Frame) -> List<Frame> 
   }
 
   outgoing
-}
-
-// Starts the timeouts of the rows that read this frame again.
-pub fn restart_timers(edit timers: Timers, slots: Slots, table: Table, id: FrameId, time: Time) {
-  slot = slots.get(id) else return
-  for row in slot.timed_rows {
-    if table.routes[row].options.timeout is some(ms) { timers.set(row, u64(time) + u64(ms)) }
-  }
 }
 
 // Puts these rows' codes in their fields. Returns each target in which that replaced a real
@@ -167,14 +166,16 @@ pub fn replace_readings(edit slots: Slots, table: Table, rows: [Size]) -> List<F
   targets.keys().map(id => contents(slots, id))
 }
 
-// Counts these routes' target fields as filled.
+// Counts these routes' target fields as filled. Those with a code already are.
 fn mark_filled(edit slots: Slots, routes: [Route]) {
   claim every id: FrameId { is_marked(old slots, slots, id, routes) }
 
   for at, route in routes {
     invariant every id: FrameId { is_marked(old slots, slots, id, routes[..at]) }
 
-    slot_for(edit slots, route.target.frame).filled.push_unique(route.target.field)
+    if route.options.na is none {
+      slot_for(edit slots, route.target.frame).filled.push(route.target.field)
+    }
   }
 }
 
@@ -183,7 +184,8 @@ spec fn is_marked(before: Slots, after: Slots, id: FrameId, routes: [Route]) -> 
   (was, now) = (slot_at(before, id), slot_at(after, id))
   now == Slot { ..was, filled: now.filled } and every field: Field {
     now.filled.has(field)
-      == (was.filled.has(field)
-        or any route in routes { route.target.frame == id and route.target.field == field })
+      == (was.filled.has(field) or any route in routes {
+        not route.has_code() and route.target.frame == id and route.target.field == field
+      })
   }
 }
