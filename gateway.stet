@@ -2,6 +2,8 @@
 
 pub module
 
+part src/proofs/gateway
+
 must be proved
 must not panic
 must terminate
@@ -19,8 +21,8 @@ import ./src/routing
 import ./src/rows
 import ./src/scale
 import ./src/slots {
-  Slots, are_kept_for, contents, deliver, first_slots, merge, receive, replace_readings, slot_at,
-  slot_for,
+  Slots, are_kept_for, contents, deliver, first_slots, merge, receive, rows_with_readings,
+  keeps_field, put_codes, slot_at, slot_for,
 }
 import ./src/timers { Timers, no_deadline }
 
@@ -170,7 +172,23 @@ pub fn Gateway.route(edit self, incoming: Frame) -> List<Frame> {
   }
 
   receive(edit @slots, edit @timers, @table, incoming, @time)
-  deliver(edit @slots, @table, incoming)
+  spec received = @slots
+  outgoing = deliver(edit @slots, @table, incoming)
+  prove every route in @table.routes {
+    if (old self).has_filled(route) and route.source.frame != incoming.id {
+      keeps_field(old @slots, @slots, route.target)
+    }
+  } by {
+    slots.routing_keeps_field(old @slots, received, @slots, @table, incoming, route)
+  }
+
+  prove every route in @table.routes {
+    if route.source.frame == incoming.id {
+      route.is_delivered(incoming, slot_at(@slots, route.target.frame).frame)
+    }
+  }
+
+  outgoing
 }
 
 // Gives the gateway the time, in milliseconds. One that's earlier than its own changes nothing.
@@ -195,20 +213,42 @@ pub fn Gateway.advance_to(edit self, time: Int) -> List<Frame> {
   }
 
   claim every target in result { target == @latest(target.id) }
-  claim every id: FrameId {
-    result.any(target => target.id == id) == (@first_loss(old self, id) < @table.routes.size)
-  }
-
-  claim every i in 0..result.size {
-    every j in 0..i {
-      @first_loss(old self, result[j].id) < @first_loss(old self, result[i].id)
-    }
-  }
+  claim @lists_losses(old self, result.map(target => target.id))
 
   if time <= @time { return [] }
+  prove every route in @table.routes {
+    if route.has_code() { slots.holds_code(@slots, route) == (@reading(route) is none) }
+  } by {
+    code_means_missing(self, route)
+  }
+
   @time = time
   stale = @timers.take_passed(u64(time))
-  replace_readings(edit @slots, @table, stale)
+  lost = rows_with_readings(@slots, @table, stale)
+  prove every row, route in @table.routes { stale.has(row) == ((old self).deadline(route) < time) }
+  prove every row, route in @table.routes {
+    lost.has(row) == (stale.has(row) and not slots.holds_code(@slots, route))
+  }
+
+  prove every row, route in @table.routes {
+    lost.has(row)
+      == ((old self).reading(route) is not none
+        and route.options.timeout is some(ms)
+        and time - (old self).routed_at(route.source.frame) > ms)
+  }
+
+  put_codes(edit @slots, @table, lost)
+  prove every row, route in @table.routes {
+    if not lost.has(row) { keeps_field(old @slots, @slots, route.target) }
+  } by {
+    slots.codes_keep_field(old @slots, @slots, @table, lost, row)
+  }
+
+  targets = routing.targets_of_rows(@table.routes, lost)
+  sent = targets.map(id => contents(@slots, id))
+  proof losses_are_in_order(old self, self, lost, targets)
+  prove sent.map(target => target.id) == targets
+  sent
 }
 
 // Returns each row's status, in the table's order.
@@ -272,19 +312,32 @@ pub spec fn Gateway.reading(self, route: Route) -> Value? {
   if @is_stale(route) or route.is_invalid(value) { none } else { value }
 }
 
-// The position of the first row that had a reading in this target and has none now, or else the
-// number of rows.
+// These are just the targets in which a row has lost its reading, by the first such row of each.
+pub spec fn Gateway.lists_losses(self, before: Gateway, targets: [FrameId]) -> Bool {
+  (every id: FrameId {
+    targets.has(id) == (@first_loss(before, id) < @table.routes.size)
+  })
+    and every i in 0..targets.size {
+      every j in 0..i {
+        @first_loss(before, targets[j]) < @first_loss(before, targets[i])
+      }
+    }
+}
+
 pub spec fn Gateway.first_loss(self, before: Gateway, id: FrameId) -> Int {
-  @table.routes.find_where(route => {
-    route.target.frame == id and before.reading(route) is not none and @reading(route) is none
-  }) else @table.routes.size
+  @table.routes.find_where(route => route.target.frame == id and @has_lost(before, route))
+    else @table.routes.size
+}
+
+pub spec fn Gateway.has_lost(self, before: Gateway, route: Route) -> Bool {
+  before.reading(route) is not none and @reading(route) is none
 }
 
 // If the row has a code, its field holds that exactly when its signal is missing, and otherwise
 // holds the latest reading, rescaled.
 pub spec fn Gateway.tells_truth(self, route: Route) -> Bool {
   code = route.options.na else return true
-  (target, field) = (@latest(route.target.frame), route.target.field)
+  (target, field) = (contents(@slots, route.target.frame), route.target.field)
   if @reading(route) is some(value) {
     target.holds(field, route.translate(value)) and route.translate(value) != code
   } else {
@@ -299,9 +352,7 @@ pub spec fn Gateway.has_filled(self, route: Route) -> Bool {
 
 // Whether this bit is in a field that its row has filled.
 pub spec fn Gateway.is_filled(self, id: FrameId, position: Int) -> Bool {
-  any route in @table.routes {
-    @has_filled(route) and route.target.frame == id and route.target.field.covers(position)
-  }
+  slots.is_filled(@slots, @table.routes, id, position)
 }
 
 // Whether this bit is in a field that has a code.

@@ -2,6 +2,7 @@
 
 import grants
 import ./gateway { Field, Frame, FrameId, Gateway, Route, Table }
+import ./src/format { bits_decide_value }
 
 // `must not panic` lets a function have a `require`, which would make its caller panic instead.
 // These functions show that a host can pass any table, frame or time, and any field that fits.
@@ -67,5 +68,23 @@ pub fn signals_outlast_other_traffic(edit bridge: Gateway, source: Frame, traffi
     }
 
     if frame.id != source.id { _ = bridge.route(frame) }
+  }
+}
+
+// A receiver that reads the field and a logger that asks for the status never disagree about
+// whether a signal is missing. This holds of any gateway, whatever it has been given.
+pub proof fn receivers_and_loggers_agree(bridge: Gateway, row: Size) {
+  require row < bridge.table.routes.size
+
+  spec route = bridge.table.routes[row]
+  claim if route.options.na is some(code) {
+    (bridge.latest(route.target.frame).unpack(route.target.field) == code)
+      == (bridge.statuses()[row] is :waiting | :stale | :invalid)
+  }
+
+  (target, field) = (bridge.latest(route.target.frame), route.target.field)
+  if route.options.na is some(code) {
+    sent = if bridge.reading(route) is some(value) { route.translate(value) } else { code }
+    bits_decide_value(field.format, target.unpack(field), sent)
   }
 }

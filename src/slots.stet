@@ -1,11 +1,15 @@
 // What a gateway keeps for each frame.
 
+part proofs/slots
+
 must not panic
 
+import ./format { Value, bits_decide_value }
 import ./frame { Field, Frame, FrameId }
-import ./route { Route }
+import ./problems { has_sound_options }
+import ./route { Place, Route }
 import ./routing { Table }
-import ./timers { Timers }
+import ./timers { Timers, is_rising }
 
 // Whole milliseconds, on the host's clock.
 pub type Time = Int where it >= 0
@@ -65,10 +69,12 @@ pub spec fn has_filled(slots: Slots, route: Route) -> Bool {
 
 // Returns a new gateway's slots, in which each field that has a code holds it.
 pub fn first_slots(table: Table) -> Slots {
-  claim are_kept_for(result, table.routes)
+  claim are_kept_for(result, table.routes) and are_new(result, table.routes)
 
   var slots: Slots = Map()
   for row, route in table.routes {
+    invariant are_kept_for(slots, table.routes[..row]) and are_new(slots, table.routes[..row])
+
     if route.options.timeout is not none {
       slot_for(edit slots, route.source.frame).timed_rows.push(row)
     }
@@ -81,6 +87,40 @@ pub fn first_slots(table: Table) -> Slots {
   }
 
   slots
+}
+
+// Nothing has been routed, and every frame has its codes and is otherwise zeros.
+pub spec fn are_new(slots: Slots, routes: [Route]) -> Bool {
+  (every id: FrameId {
+    slot_at(slots, id).last_routed is none and slot_at(slots, id).routed_at == 0
+  })
+    and (every route in routes { not route.has_code() or holds_code(slots, route) })
+    and every id: FrameId {
+      every position: Int {
+        not slot_at(slots, id).frame.bit(position) or any route in routes {
+          route.has_code() and route.target.frame == id and route.target.field.covers(position)
+        }
+      }
+    }
+}
+
+pub spec fn holds_code(slots: Slots, route: Route) -> Bool {
+  route.options.na is some(code)
+    and slot_at(slots, route.target.frame).frame.holds(route.target.field, code)
+}
+
+pub spec fn keeps_field(before: Slots, after: Slots, place: Place) -> Bool {
+  (was, now) = (slot_at(before, place.frame).frame, slot_at(after, place.frame).frame)
+  every k in 0..place.field.format.width {
+    now.bit(place.field.start + k) == was.bit(place.field.start + k)
+  }
+}
+
+pub spec fn differ_only_in_contents(before: Slots, after: Slots) -> Bool {
+  every id: FrameId {
+    (was, now) = (slot_at(before, id), slot_at(after, id))
+    now == Slot { ..was, frame: now.frame } and now.frame.id == id
+  }
 }
 
 // Returns the incoming frame with the earlier one's bits in these fields.
@@ -108,19 +148,33 @@ pub spec fn is_merged(merged: Frame, incoming: Frame, earlier: Frame, kept: [Fie
 // Stores the incoming frame, apart from its filled fields, and restarts its rows' timers. From now
 // on, the fields that its own rows fill count as filled too.
 pub fn receive(edit slots: Slots, edit timers: Timers, table: Table, incoming: Frame, time: Time) {
-  proved require are_kept_for(slots, table.routes)
+  proved require are_kept_for(slots, table.routes), timers.row_count == table.routes.size
   claim are_kept_for(slots, table.routes)
   claim every id: FrameId {
     (was, now) = (slot_at(old slots, id), slot_at(slots, id))
     if id == incoming.id {
-      now.last_routed == incoming
-        and now.routed_at == time
-        and is_merged(now.frame, incoming, was.frame, was.filled)
+      now.last_routed == incoming and now.routed_at == time
     } else {
-      now.last_routed == was.last_routed
-        and now.routed_at == was.routed_at
-        and now.frame == was.frame
+      now.last_routed == was.last_routed and now.routed_at == was.routed_at
     }
+  }
+
+  claim has_stored(old slots, slots, table.routes, incoming)
+  claim timers.row_count == table.routes.size
+  claim every row, route in table.routes {
+    timers.deadlines()[row]
+      == if route.source.frame == incoming.id and route.options.timeout is some(ms) {
+        time + ms
+      } else {
+        Int((old timers).deadlines()[row])
+      }
+  }
+
+  prove every position: Int {
+    (any field in slot_at(slots, incoming.id).filled { field.covers(position) })
+      == is_filled(slots, table.routes, incoming.id, position)
+  } by {
+    filled_bits(slots, table.routes, incoming.id, position)
   }
 
   edit slot = slot_for(edit slots, incoming.id)
@@ -132,16 +186,86 @@ pub fn receive(edit slots: Slots, edit timers: Timers, table: Table, incoming: F
   if is_first { mark_filled(edit slots, table.routes_from(incoming.id)) }
 }
 
+// The incoming frame is stored, apart from its filled bits, and every other frame is as it was.
+pub spec fn has_stored(before: Slots, after: Slots, routes: [Route], incoming: Frame) -> Bool {
+  (every id: FrameId {
+    id == incoming.id or slot_at(after, id).frame == slot_at(before, id).frame
+  })
+    and every position: Int {
+      slot_at(after, incoming.id).frame.bit(position)
+        == if is_filled(before, routes, incoming.id, position) {
+          slot_at(before, incoming.id).frame.bit(position)
+        } else {
+          incoming.bit(position)
+        }
+    }
+}
+
+pub spec fn is_filled(slots: Slots, routes: [Route], id: FrameId, position: Int) -> Bool {
+  any route in routes {
+    has_filled(slots, route) and route.target.frame == id and route.target.field.covers(position)
+  }
+}
+
 fn restart_timers(edit timers: Timers, routes: [Route], rows: [Size], time: Time) {
-  for row in rows {
+  proved require timers.row_count == routes.size
+  proved require every row in rows { row < routes.size and has_sound_options(routes[row]) }
+  claim are_restarted(old timers, timers, routes, rows, time)
+
+  for at, row in rows {
+    invariant are_restarted(old timers, timers, routes, rows[..at], time)
+
     if routes[row].options.timeout is some(ms) { timers.set(row, u64(time) + u64(ms)) }
   }
 }
 
+spec fn are_restarted(
+  before: Timers,
+  after: Timers,
+  routes: [Route],
+  rows: [Size],
+  time: Time,
+) -> Bool {
+  before.row_count == routes.size
+    and after.row_count == routes.size
+    and every row, route in routes {
+      if rows.has(row) and route.options.timeout is some(ms) {
+        after.deadlines()[row] == time + ms
+      } else {
+        after.deadlines()[row] == before.deadlines()[row]
+      }
+    }
+}
+
 // Packs the incoming frame's signals into their targets, and returns those.
 pub fn deliver(edit slots: Slots, table: Table, incoming: Frame) -> List<Frame> {
+  proved require every id: FrameId { slot_at(slots, id).frame.id == id }
+  claim differ_only_in_contents(old slots, slots)
+  claim result.map(target => target.id) == table.targets_of(incoming.id)
+  claim every target in result { target == slot_at(slots, target.id).frame }
+  claim every id: FrameId { table.has_delivered(incoming, slot_at(slots, id).frame) }
+  claim every id: FrameId {
+    table.keeps_other_bits(incoming.id, slot_at(old slots, id).frame, slot_at(slots, id).frame)
+  }
+
   var outgoing = List<Frame>()
-  for id in table.targets_of(incoming.id) {
+  targets = table.targets_of(incoming.id)
+  for at, id in targets {
+    invariant differ_only_in_contents(old slots, slots)
+    invariant outgoing.size == at
+      and every k in 0..at { outgoing[k] == slot_at(slots, targets[k]).frame }
+    invariant every done in targets[..at] {
+      table.has_delivered(incoming, slot_at(slots, done).frame)
+    }
+
+    invariant every other: FrameId {
+      table.keeps_other_bits(
+        incoming.id,
+        slot_at(old slots, other).frame,
+        slot_at(slots, other).frame,
+      )
+    }
+
     edit slot = slot_for(edit slots, id)
     table.translate(incoming, edit slot.frame)
     outgoing.push(slot.frame)
@@ -150,20 +274,62 @@ pub fn deliver(edit slots: Slots, table: Table, incoming: Frame) -> List<Frame> 
   outgoing
 }
 
-// Puts these rows' codes in their fields. Returns each target in which that replaced a real
-// reading, once, in the order of the rows that lost one.
-pub fn replace_readings(edit slots: Slots, table: Table, rows: [Size]) -> List<Frame> {
-  var targets = Set<FrameId>()
-  for row in rows {
-    route = table.routes[row]
-    edit slot = slot_for(edit slots, route.target.frame)
-    if route.options.na is some(code) and slot.frame.unpack(route.target.field) != code {
-      slot.frame.pack(route.target.field, code)
-      targets.add(route.target.frame)
-    }
+// Returns those of these rows whose fields hold anything but their codes.
+pub fn rows_with_readings(slots: Slots, table: Table, rows: [Size]) -> List<Size> {
+  proved require every id: FrameId { slot_at(slots, id).frame.id == id }
+  proved require is_rising(rows), every row in rows { row < table.routes.size }
+  claim is_rising(result)
+  claim every row: Size {
+    result.has(row) == (rows.has(row) and not holds_code(slots, table.routes[row]))
   }
 
-  targets.keys().map(id => contents(slots, id))
+  rows.filter(row => holds_reading(slots, table.routes[row]))
+}
+
+fn holds_reading(slots: Slots, route: Route) -> Bool {
+  proved require slot_at(slots, route.target.frame).frame.id == route.target.frame
+  proved require route.target.is_inside_frame()
+  claim result == not holds_code(slots, route)
+
+  (target, field) = (contents(slots, route.target.frame), route.target.field)
+  proof if route.options.na is some(code) and target.holds(field, code) {
+    bits_decide_value(field.format, target.unpack(field), code)
+  }
+
+  target.unpack(field) != route.options.na
+}
+
+// Puts the codes of the rows at these positions in their fields.
+pub fn put_codes(edit slots: Slots, table: Table, rows: [Size]) {
+  proved require every id: FrameId { slot_at(slots, id).frame.id == id }
+  proved require every row in rows { row < table.routes.size and table.routes[row].has_code() }
+  claim differ_only_in_contents(old slots, slots)
+  claim have_gained_codes(old slots, slots, table.routes, rows)
+
+  for at, row in rows {
+    invariant differ_only_in_contents(old slots, slots)
+    invariant have_gained_codes(old slots, slots, table.routes, rows[..at])
+
+    route = table.routes[row]
+    if route.options.na is some(code) {
+      slot_for(edit slots, route.target.frame).frame.pack(route.target.field, code)
+    }
+  }
+}
+
+// These rows' fields hold their codes, and no other bit has changed.
+pub spec fn have_gained_codes(before: Slots, after: Slots, routes: [Route], rows: [Size]) -> Bool {
+  (every row, route in routes {
+    if rows.has(row) { holds_code(after, route) }
+  })
+    and every id: FrameId {
+      every position: Int {
+        slot_at(after, id).frame.bit(position) == slot_at(before, id).frame.bit(position)
+          or any row, route in routes {
+            rows.has(row) and route.target.frame == id and route.target.field.covers(position)
+          }
+      }
+    }
 }
 
 // Counts these routes' target fields as filled. Those with a code already are.

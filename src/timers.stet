@@ -79,12 +79,16 @@ pub fn Timers.take_passed(edit self, now: u64) -> List<Size> {
       and @deadlines()[row] == if deadline < now { no_deadline } else { deadline }
   }
 
-  claim result.is_sorted()
+  claim is_rising(result)
 
   var rows = List<Size>()
   while @any_passed(now) is some(row) {
     decreases @deadlines().count(deadline => deadline < now)
     invariant @row_count == old @row_count and every done in rows { done < @row_count }
+    invariant every i in 0..rows.size {
+      every j in 0..i { rows[j] != rows[i] }
+    }
+
     invariant every at, was in (old self).deadlines() {
       if rows.has(at) {
         was < now and @deadlines()[at] == no_deadline
@@ -99,4 +103,10 @@ pub fn Timers.take_passed(edit self, now: u64) -> List<Size> {
 
   rows.sort()
   rows
+}
+
+pub spec fn is_rising(rows: [Size]) -> Bool {
+  every i in 0..rows.size {
+    every j in 0..i { rows[j] < rows[i] }
+  }
 }

@@ -1,0 +1,46 @@
+// Lemmas for gateway.stet.
+
+part of gateway
+
+// A field can't hold both its code and a reading.
+proof fn code_means_missing(bridge: Gateway, route: Route) {
+  require bridge.tells_truth(route), route.has_code()
+  claim slots.holds_code(bridge.slots, route) == (bridge.reading(route) is none)
+
+  if route.options.na is some(code)
+      and bridge.reading(route) is some(value)
+      and slots.holds_code(bridge.slots, route) {
+    format.bits_decide_value(route.target.field.format, code, route.translate(value))
+  }
+}
+
+proof fn losses_are_in_order(before: Gateway, after: Gateway, lost: [Size], targets: [FrameId]) {
+  spec routes = after.table.routes
+
+  require every row, route in routes { lost.has(row) == after.has_lost(before, route) }
+  require routing.are_targets_of_rows(targets, routes, lost)
+
+  claim after.lists_losses(before, targets)
+
+  prove every id: FrameId { is_first_to(id, after.first_loss(before, id), routes, lost) } by {
+    first_loss_is_first(before, after, lost, id)
+  }
+}
+
+proof fn first_loss_is_first(before: Gateway, after: Gateway, lost: [Size], id: FrameId) {
+  spec routes = after.table.routes
+
+  require every row, route in routes { lost.has(row) == after.has_lost(before, route) }
+  require every row in lost { row < routes.size }
+
+  claim is_first_to(id, after.first_loss(before, id), routes, lost)
+}
+
+// Of these rows, `first` is the first with this target, or is past the table's end if none has it.
+spec fn is_first_to(id: FrameId, first: Int, routes: [Route], rows: [Size]) -> Bool {
+  0 <= first <= routes.size
+    and (first == routes.size or (rows.has(Size(first)) and routes[first].target.frame == id))
+    and every row in rows {
+      row < routes.size and if routes[row].target.frame == id { first <= row }
+    }
+}

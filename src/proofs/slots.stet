@@ -1,0 +1,57 @@
+// Lemmas for slots.stet. Most rest on the fact that no two of a table's targets overlap.
+
+part of slots
+
+// A slot's filled fields cover just the bits that rows have filled.
+proof fn filled_bits(slots: Slots, routes: [Route], id: FrameId, position: Int) {
+  require are_kept_for(slots, routes)
+  claim (any field in slot_at(slots, id).filled { field.covers(position) })
+    == is_filled(slots, routes, id, position)
+
+  prove every route in routes {
+    if has_filled(slots, route) and route.target.frame == id {
+      slot_at(slots, id).filled.has(route.target.field)
+    }
+  }
+}
+
+// Storing a frame and then delivering its signals leaves the other rows' filled fields alone.
+pub proof fn routing_keeps_field(
+  before: Slots,
+  received: Slots,
+  after: Slots,
+  table: Table,
+  incoming: Frame,
+  route: Route,
+) {
+  require table.routes.has(route), has_filled(before, route), route.source.frame != incoming.id
+  require has_stored(before, received, table.routes, incoming)
+
+  spec id = route.target.frame
+
+  require slot_at(after, id).frame.id == id
+  require table.keeps_other_bits(incoming.id, slot_at(received, id).frame, slot_at(after, id).frame)
+
+  claim keeps_field(before, after, route.target)
+
+  prove every position: Int {
+    if route.target.field.covers(position) { is_filled(before, table.routes, id, position) }
+  }
+
+  prove keeps_field(before, received, route.target)
+  prove keeps_field(received, after, route.target)
+}
+
+// Giving some rows their codes leaves the other rows' fields alone.
+pub proof fn codes_keep_field(before: Slots, after: Slots, table: Table, rows: [Size], row: Size) {
+  require have_gained_codes(before, after, table.routes, rows),
+    row < table.routes.size,
+    not rows.has(row)
+  claim keeps_field(before, after, table.routes[row].target)
+}
+
+pub proof fn kept_field_holds(before: Slots, after: Slots, place: Place, value: Value) {
+  require keeps_field(before, after, place)
+  claim slot_at(after, place.frame).frame.holds(place.field, value)
+    == slot_at(before, place.frame).frame.holds(place.field, value)
+}
