@@ -1,5 +1,5 @@
 # gateway
-A Stet package that translates signals between a body-control bus and a drivetrain bus, as a routing table says. It rescales each signal exactly, rounds half to even, and saturates at the target field's range. It does no bus I/O: you give it each incoming frame, and it returns the frames to send.
+A Stet package that translates signals between a body-control bus and a drivetrain bus, as a routing table says. It rescales each signal exactly, rounds half to even, and saturates at the target field's range. A row can also have a code that tells receivers when its signal is missing. The package does no bus I/O and reads no clock: you give it each incoming frame and the time, and it returns the frames to send.
 
 ## Using it
 Add it with `stet add DIR bench/gateway`, and write `may use files.read` below its entry in your package.stet. Your own limits need `may read routes.txt`, which can start as a copy of demo/routes.txt.
@@ -15,6 +15,8 @@ Add it with `stet add DIR bench/gateway`, and write `may use files.read` below i
 
       var bridge = Gateway.new(routing)
       incoming = Frame.new(FrameId.body(0x31), [120, 0, 0, 0, 0, 0, 0, 0])
+      now_ms = 20  // Give the time before every frame, and also while the buses are silent.
+      for outgoing in bridge.advance_to(now_ms) { Console.print("{outgoing}") }
       for outgoing in bridge.route(incoming) { Console.print("{outgoing}") }
       0
     }
@@ -26,13 +28,15 @@ Print a refusal as this does, or go through its `problems`. If it's logged, or l
 | `load(handle)`, `load(folder, name)` | Reads a table through a read-only handle. It fails with `io.Error`, or with `Refused`, whose `problems` give the lines at fault. |
 | `Table.parse(text)`, `Table.new(routes)` | Make a table from text or from `Route`s, with the same checks. |
 | `Frame.new(id, payload)` | Makes a frame, or fails with `WrongSize`. `payload()` gives its bytes back. |
-| `bridge.route(frame)` | Returns each target frame that this frame's signals go to. If the frame is itself a target, the fields that rows have already filled keep their contents for the life of the gateway, and its other bits are stored as they arrive. |
-| `bridge.remember(frame)`, `bridge.latest(id)` | Set and get a frame's contents. Bits that no row has filled keep what was last routed or remembered, and start as zeros. `remember` sets every bit, and doesn't change which fields count as filled. |
-| `table.translate(source, edit target)` | Packs one target, for a host that keeps the frames itself. `table.targets_of(id)` lists them. |
+| `bridge.route(frame)` | Returns each target frame that this frame's signals go to. If the frame is itself a target, the fields that rows have already filled, and those with a code, keep their contents, and its other bits are stored as they arrive. |
+| `bridge.advance_to(ms)` | Gives the time, which starts at 0 and never goes back. Returns each target in which a real reading has just been replaced by its code, once, in the table's order of the rows that lost one. |
+| `bridge.statuses()` | Lists a `Status` for each of `bridge.table.routes`, with or without options. |
+| `bridge.remember(frame)`, `bridge.latest(id)` | Set and get a frame's contents. Bits that no row has filled keep what was last routed or remembered, and start as zeros. `remember` sets every bit outside the fields with a code. It isn't an arrival, and doesn't change which fields count as filled. |
+| `table.translate(source, edit target)` | Packs one target, for a host that keeps the frames itself. `table.targets_of(id)` lists them. It obeys `na` and `valid`, and ignores `timeout`, as do `route.translate(value)` and `route.status_of(value)`. |
 | `table.routes_from(id)` | Lists the rows that read a frame, as for a log. |
 | `frame.unpack(field)`, `frame.pack(field, value)` | Read and write one field. They panic unless `field.fits(bus)`, which holds for every field of a table. |
 
-demo/main.stet is a small test bench, which reports a table's problems or else routes a frame each way:
+demo/main.stet is a small test bench, which reports a table's problems or else routes a frame each way. It then shows a failed sensor and a silent engine:
 
     stet build demo/main.stet -o tmp/demo && tmp/demo demo/routes.txt
 
@@ -42,8 +46,8 @@ A `body` frame has 8 bytes, and a `drive` frame has 32. Each bus numbers its fra
 ## The table
 Each line is a row, with spaces or tabs between its words. A `#` starts a comment.
 
-    # signal  source       bit  type      target     bit  type  scale  offset
-    coolant   drive:0x101  16   u12   ->  body:0x20  8    i8    1/10   -40
+    # signal  source       bit  type      target     bit  type  scale  offset  options
+    coolant   drive:0x101  16   u12   ->  body:0x20  8    i8    1/10   -40     na=-128 valid=0..0xfa0 timeout=500
 
 - A frame's number is in decimal, or in hex after `0x`.
 - A type is `u1` to `u64`, or `i1` to `i64` in two's complement.
@@ -51,29 +55,50 @@ Each line is a row, with spaces or tabs between its words. A `#` starts a commen
 - An offset is `n` or `n/d`, where `n` is from -2^63 to 2^64 - 1, and `d` is from 1 to 2^63 - 1. So °F to °C is `5/9 -160/9`. In code, that's `Scale { numerator: 5, denominator: 9, offset: -160, offset_denominator: 9 }`, and a whole offset needs no `offset_denominator`.
 - A line can't be read if its comment holds U+000B, U+000C, U+0085, U+2028 or U+2029. Some editors start a new line at those, but here only LF, CR LF and CR do.
 
-The whole table is refused if a line can't be read, a field points outside its frame, or any two fields of one frame overlap, whether they're sources or targets.
+The whole table is refused if a line can't be read, a field points outside its frame, an option breaks its rule, or any two fields of one frame overlap, whether they're sources or targets.
+
+## Missing signals
+A row's options follow its offset, in any order, each at most once. Their numbers are decimal with an optional sign, or hex after `0x`. Hex is a value and not a bit pattern, so an i8's lowest is `-128` and not `0x80`.
+
+| Option | What it means | Its rule |
+|-|-|-|
+| `na=CODE` | The target's code for "not available". Real readings saturate one short of it. | It's the lowest or highest value of the target's type. |
+| `valid=LOW..HIGH` | The source values that are real readings, ends included. Any other sends the code. | It needs `na`. Both ends fit the source's type, and LOW is no more than HIGH. |
+| `timeout=MS` | The signal is stale once more than MS milliseconds have passed since its source frame was last routed. | It needs `na`, and is from 1 to 2^63 - 1. |
+
+In code, give the `Route` `options: Options { na: -128, valid: ValidRange { low: 0, high: 0xfa0 }, timeout: 500 }`.
+
+A field with a code holds it from the gateway's start until a real reading arrives, and whenever the latest value is invalid or stale. A row's status is the first of these that applies:
+1. `waiting`: its source frame has never been routed.
+2. `stale`: its timeout has passed.
+3. `invalid`: its latest value was outside `valid`.
+4. `saturated`: the rounded result had to be changed to fit, or to avoid the code.
+5. `good`.
 
 ## What's proved
-For every table, frame and value:
+For every table, frame, value and time:
 - `load` asks once for the whole of the named file, with no size limit of its own. It fails with `io.Error` exactly when that read fails.
-- A table from `load` or `Table.parse` has one route for each row of the text, in order, with that row's line number, name, fields, scale and offset. No row is lost, misread or made up, so a line that can't be read refuses the table.
+- A table from `load` or `Table.parse` has one route for each row of the text, in order, with that row's line number, name, fields, scale, offset and options. No row is lost, misread or made up, so a line that can't be read refuses the table.
 - No table is accepted if a comment holds one of those five characters, so no row can hide behind one.
-- `load` and `Table.parse` accept every well-formed table whose fields neither overlap nor point outside a frame, and `Table.new` accepts every such list of routes. No other `Table` exists.
-- A refusal's `problems` name each line that can't be read and, in the other rows, each field that points outside its frame or overlaps another. They blame no other line or field, and each pair that they list does overlap.
+- `load` and `Table.parse` accept every well-formed table whose fields neither overlap nor point outside a frame and whose options keep their rules, and `Table.new` accepts every such list of routes. No other `Table` exists.
+- A refusal's `problems` name each line that can't be read and, in the other rows, each field that points outside its frame or overlaps another, and each option that breaks its rule. They blame no other line, field or option, and each pair that they list does overlap.
 - A rescaled value is the exact result, whole or fractional offset included, rounded once, half to even.
-- A value outside the target's range becomes the nearer end of that range. A rising source never makes the target fall, or rise if the scale is negative.
+- A value outside the target's range becomes the nearer end of that range, and a real reading stops one short of its row's code. A value becomes the code exactly when it's outside `valid`. A rising real reading never makes the target fall, or rise if the scale is negative.
 - A value that fits a field is unpacked as it was packed, and is stored in the bits described above.
 - `route` returns each of the incoming frame's targets exactly once, in the order in which that frame's rows first name them, and each holds all of its signals from that frame. So every signal reaches the field that its row in the file names.
-- Once a row has filled its field, only that row's source frame or `remember` changes that field, even if the field's own frame arrives. A field counts as filled just when its row's source frame has been given to that gateway's `route`.
+- In every frame that a gateway returns or shows, a field with a code holds that code exactly when its row's status is waiting, stale or invalid. Otherwise it holds the latest reading, rescaled.
+- `statuses` gives each row the status described above. A frame arrives only by `route`, at the gateway's time, which only `advance_to` moves, and never back.
+- `advance_to` changes no bit outside the fields that go stale in that call. It returns just the targets that lost a real reading, each once, with all of its replacements, in the table's order of the rows that lost one.
+- Once a row has filled its field, no frame but that row's source changes that field by arriving, not even the field's own. `remember` changes it only if it has no code. A field counts as filled just when it has a code, or its row's source frame has been given to that gateway's `route`.
 - Outside its filled fields, an incoming frame is stored as it arrives. In every other frame, `route` changes only the fields that the incoming frame's signals go to.
-- No table's text and no incoming frame can make the package overflow, panic or loop forever, short of running out of memory.
+- No table's text, incoming frame or time can make the package overflow, panic or loop forever, short of running out of memory.
 - A `Malformed`, which quotes an unreadable line, prints as nothing but printable ASCII and tabs.
 
 The compiler also checks that `load` changes no file. The `must be proved` line in gateway.stet binds every file in src/, so `stet prove` refuses a claim there that's only tested. test/must_be_proved.sh checks that it still does.
 
 ### Where the proofs stop
-- They start from the bytes that the handle's `read` returns, and assume the claims of Stet's standard library. A file that was cut short before it was read, at a row's end or inside its offset, is still a well-formed table.
-- "Well-formed", and what a row means, are defined by src/grammar.stet. It's written apart from the parser, and it's only tested that it matches "The table" above.
+- They start from the bytes that the handle's `read` returns, and assume the claims of Stet's standard library. A file that was cut short before it was read, at a row's end, or in or after its offset, can still be a well-formed table.
+- "Well-formed", and what a row means, are defined by src/grammar.stet. It's written apart from the parser, and it's only tested that it matches "The table" and "Missing signals" above.
 
 ## What's checked at run time
 - That a field which you pass to `unpack` or `pack` fits its frame, and that a number which you use as a `Width`, a `Denominator` or a `Value` is in range. The call panics otherwise, unless your own program proves it.
@@ -82,4 +107,5 @@ The compiler also checks that `load` changes no file. The `must be proved` line 
 - That the handle's `read` returns the whole file, or fails if the disk does or the file is over the handle's size limit.
 - The order of a refusal's problems, that none is listed twice, and which word or character of an unreadable line it quotes.
 - That `FrameId.body` and `FrameId.drive` make the id that they're given, and the rest of how frames and refusals print.
-- Size. test/largest.stet loads a file of 262,144 rows and routes every frame of both buses through it, and has it refused for one overlap in its last row. By hand, a table of 4 million rows loaded in about 2 seconds and 1.8 GB, and the demo's table routed about 20 million frames a second.
+- Size. test/largest.stet loads a file of 262,144 rows and routes every frame of both buses through it, and has it refused for one overlap in its last row. By hand, a table of 4 million rows loaded in about 2.5 seconds and 2.1 GB, and a table like the demo's, without its options, routed 16 to 20 million frames a second.
+- That giving the time is cheap when nothing goes stale. test/timeouts.stet gives it before each of a million frames, with 10,000 timeouts running and then with 262,144, in about 2 seconds in all.

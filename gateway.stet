@@ -132,16 +132,27 @@ pub fn Gateway.remember(edit self, frame: Frame) {
   claim identical(@table, old @table) and @time == old @time
   claim every id: FrameId { id == frame.id or @latest(id) == (old self).latest(id) }
   claim every position: Int {
-    @latest(frame.id).bit(position)
-      == (if @is_coded(frame.id, position) { (old self).latest(frame.id) } else { frame }).bit(
-        position
-      )
+    giver = if @is_coded(frame.id, position) { (old self).latest(frame.id) } else { frame }
+    @latest(frame.id).bit(position) == giver.bit(position)
   }
 
   claim @has_same_arrivals(old self)
 
+  // The steps here only make the proof quicker and steadier.
+  prove every position: Int {
+    @is_coded(frame.id, position)
+      == any field in slot_at(@slots, frame.id).coded { field.covers(position) }
+  }
+
   edit slot = slot_for(edit @slots, frame.id)
   slot.frame = merge(frame, slot.frame, slot.coded)
+
+  prove slots.differ_only_in_contents(old @slots, @slots)
+  prove every route in @table.routes {
+    if route.has_code() { keeps_field(old @slots, @slots, route.target) }
+  }
+
+  proof kept_fields_tell_truth(old self, @slots)
 }
 
 // Returns the frames to send for an incoming one: each target that its signals go to, once, in the
@@ -188,6 +199,8 @@ pub fn Gateway.route(edit self, incoming: Frame) -> List<Frame> {
     }
   }
 
+  // This only makes the proof quicker and steadier.
+  proof kept_fields_tell_truth(old self, @slots)
   outgoing
 }
 

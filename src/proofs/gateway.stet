@@ -14,6 +14,23 @@ proof fn code_means_missing(bridge: Gateway, route: Route) {
   }
 }
 
+// A field with a code whose bits are as they were still holds what was due in it.
+proof fn kept_fields_tell_truth(before: Gateway, after: Slots) {
+  claim every route in before.table.routes {
+    if route.has_code() and keeps_field(before.slots, after, route.target) {
+      slot_at(after, route.target.frame).frame.holds(route.target.field, before.due(route))
+    }
+  } by {
+    if keeps_field(before.slots, after, route.target) {
+      slots.kept_field_holds(before.slots, after, route.target, before.due(route))
+    }
+  }
+}
+
+spec fn Gateway.due(self, route: Route) -> Value {
+  if @reading(route) is some(value) { route.translate(value) } else { route.options.na else 0 }
+}
+
 proof fn losses_are_in_order(before: Gateway, after: Gateway, lost: [Size], targets: [FrameId]) {
   spec routes = after.table.routes
 
