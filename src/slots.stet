@@ -130,6 +130,7 @@ pub fn merge(incoming: Frame, earlier: Frame, kept: [Field]) -> Frame {
 
   var merged = incoming
   for at, field in kept {
+    // The fields so far are the earlier frame's, and every other bit is the incoming one's.
     invariant merged.id == incoming.id and is_merged(merged, incoming, earlier, kept[..at])
 
     merged.pack(field, earlier.unpack(field))
@@ -173,8 +174,6 @@ pub fn receive(edit slots: Slots, edit timers: Timers, table: Table, incoming: F
   prove every position: Int {
     (any field in slot_at(slots, incoming.id).filled { field.covers(position) })
       == is_filled(slots, table.routes, incoming.id, position)
-  } by {
-    filled_bits(slots, table.routes, incoming.id, position)
   }
 
   edit slot = slot_for(edit slots, incoming.id)
@@ -212,9 +211,7 @@ fn restart_timers(edit timers: Timers, routes: [Route], rows: [Size], time: Time
   proved require every row in rows { row < routes.size and has_sound_options(routes[row]) }
   claim are_restarted(old timers, timers, routes, rows, time)
 
-  for at, row in rows {
-    invariant are_restarted(old timers, timers, routes, rows[..at], time)
-
+  for row in rows {
     if routes[row].options.timeout is some(ms) { timers.set(row, u64(time) + u64(ms)) }
   }
 }

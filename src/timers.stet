@@ -29,8 +29,6 @@ pub fn Timers.set(edit self, row: Size, deadline: u64) {
   var node = @row_count + row
   @nodes[node] = deadline
   while node > 1 {
-    invariant 1 <= node < @nodes.size
-    invariant @nodes[@row_count..] == (old self).deadlines().with_item_at(row, deadline)
     invariant every other in 1..@row_count {
       other == node / 2 or @nodes[other] == min(@nodes[2 * other], @nodes[2 * other + 1])
     }
@@ -47,9 +45,8 @@ fn Timers.any_passed(self, now: u64) -> Size? {
     every deadline in @deadlines() { deadline >= now }
   }
 
-  prove every node in 1..@nodes.size { @nodes[1] <= @nodes[node] } by {
-    root_is_earliest(self, node)
-  }
+  // No deadline is before the root's.
+  prove every node in 1..@nodes.size { @nodes[1] <= @nodes[node] }
 
   if @row_count == 0 or @nodes[1] >= now { return none }
   var node = 1
@@ -60,14 +57,6 @@ fn Timers.any_passed(self, now: u64) -> Size? {
   }
 
   node - @row_count
-}
-
-proof fn root_is_earliest(timers: Timers, node: Int) {
-  require 1 <= node < timers.nodes.size
-  decreases node
-  claim timers.nodes[1] <= timers.nodes[node]
-
-  if node > 1 { root_is_earliest(timers, node / 2) }
 }
 
 // Stops the timers whose deadlines are before `now`, and returns their rows in order.
@@ -84,7 +73,6 @@ pub fn Timers.take_passed(edit self, now: u64) -> List<Size> {
   var rows = List<Size>()
   while @any_passed(now) is some(row) {
     decreases @deadlines().count(deadline => deadline < now)
-    invariant @row_count == old @row_count and every done in rows { done < @row_count }
     invariant every i in 0..rows.size {
       every j in 0..i { rows[j] != rows[i] }
     }

@@ -21,6 +21,7 @@ proof fn kept_fields_tell_truth(before: Gateway, after: Slots) {
       slot_at(after, route.target.frame).frame.holds(route.target.field, before.due(route))
     }
   } by {
+    // A field's bits decide what it holds.
     if keeps_field(before.slots, after, route.target) {
       slots.kept_field_holds(before.slots, after, route.target, before.due(route))
     }

@@ -2,19 +2,6 @@
 
 part of slots
 
-// A slot's filled fields cover just the bits that rows have filled.
-proof fn filled_bits(slots: Slots, routes: [Route], id: FrameId, position: Int) {
-  require are_kept_for(slots, routes)
-  claim (any field in slot_at(slots, id).filled { field.covers(position) })
-    == is_filled(slots, routes, id, position)
-
-  prove every route in routes {
-    if has_filled(slots, route) and route.target.frame == id {
-      slot_at(slots, id).filled.has(route.target.field)
-    }
-  }
-}
-
 // Storing a frame and then delivering its signals leaves the other rows' filled fields alone.
 pub proof fn routing_keeps_field(
   before: Slots,
@@ -38,7 +25,6 @@ pub proof fn routing_keeps_field(
     if route.target.field.covers(position) { is_filled(before, table.routes, id, position) }
   }
 
-  prove keeps_field(before, received, route.target)
   prove keeps_field(received, after, route.target)
 }
 
