@@ -1,11 +1,13 @@
 # Notes
 
 ## Open questions
-None.
+The ticket for `limit` doesn't mention `na`, and the two clash when a limit is the row's code. Rule 12 is kept in both cases.
+- Should `na=255 limit=0..255` be allowed? It is, and a reading above HIGH gets 254 and not HIGH, since 255 would look missing.
+- Should `na=255 limit=255..255` be allowed? It's refused as a bad `limit`, though both ends fit the type, since every reading would break rule 12 or rule 14. The other choice is to load it and send 254, outside its limits.
 
 ## Rules that must always hold
 1. A rescaled value is the exact result, fractional offset included, rounded once, half to even.
-2. A value that's too large or too small for its field stops at the nearer end, or one short of it if that's the row's code. It never wraps.
+2. A value that's too large or too small for its field, or for its row's limits, stops at the nearer end, or one short of it if that's the row's code. It never wraps.
 3. A value that fits a field is read back as it was packed.
 4. Routing never changes a bit of a target frame outside the routed fields.
 5. No frame is routed with a table whose fields overlap or point outside a frame, or whose options break their rules, and a well-formed table with no such fault is never refused.
@@ -17,6 +19,8 @@ None.
 11. No row is silently lost in a comment through U+000B, U+000C, U+0085, U+2028 or U+2029.
 12. In every frame that a gateway returns or shows, a field with a code holds that code exactly when its signal is waiting, stale or invalid. Otherwise it holds the latest reading, rescaled. So a real reading never looks missing, and a missing one never looks real.
 13. The passing of time changes no bit outside the fields that go stale.
+14. A rescaled value never lands outside its row's limits. A code isn't a rescaled value, so it's sent whatever the limits are.
+15. Limits change no result that's already within them.
 
 ## Other rules
 - Decided by the owner: two rows that read overlapping source fields refuse the table, so one signal can't be sent to two places.
@@ -35,7 +39,7 @@ None.
 - A refusal lists the unreadable lines, each with its first mistake, then the fields outside their frames, then the overlaps, then the options that break their rules. Every overlapping field is named, but not every pair.
 - Every word after the offset is taken for an option. One that's unknown or repeated, or whose number can't be read or held, makes its line unreadable. If they can all be read, each that breaks a rule is listed once, and the row is still checked for overlaps and against its frame's size.
 - An option's hex number has no sign, and its `0x` is in lower case.
-- A `Route` that's in no table hasn't been checked. Its `translate` ignores a `valid` that has no `na`, and keeps real readings off a code that isn't at an end by going one lower.
+- A `Route` that's in no table hasn't been checked. Its `translate` ignores a `valid` that has no `na`, and keeps real readings off a code that isn't at an end by going one lower. It applies LOW, then HIGH, then the target's range and then the code, so the later one wins if they disagree.
 - A line break in a comment counts as coming after any mistake in the row's words, and the refusal quotes the first one. Like any unreadable line, its row isn't checked for overlaps or against its frame's size.
 - Outside a comment, a form feed counts as a space, and U+000B, U+0085, U+2028 and U+2029 are part of a word.
 - When a refusal is printed, anything that it quotes from the file, other than printable ASCII and tabs, is written as a code such as `\u{a0}`. `Malformed.found` has the text unescaped.
