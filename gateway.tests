@@ -353,6 +353,7 @@ data Row {
   offset: i32,
   offset_denominator: SmallDenominator,
   missing: Missing?,
+  limit: (End, End)?,
 }
 
 // These are short, so that a step often ends just at a deadline or just after it.
@@ -375,6 +376,25 @@ fn Missing.options(self, source: Format, target: Format) -> Options {
   }
 }
 
+// A limit is often an end of its type, where the code may be too.
+type End = lowest | highest | bits(u64)
+
+fn End.value(self, format: Format) -> Value {
+  match self {
+    :lowest => format.lowest()
+    :highest => format.highest()
+    :bits(word) => format.from_bits(word)
+  }
+}
+
+// Leaves out limits that allow only the code, since a table refuses those.
+fn Row.limits(self, code: Value?) -> ValidRange? {
+  (one, other) = try @limit
+  (a, b) = (one.value(@target.format), other.value(@target.format))
+  if a == code and b == code { return none }
+  ValidRange { low: min(a, b), high: max(a, b) }
+}
+
 // Keeps the rows whose bits are still free.
 fn sound_routes(rows: [Row]) -> List<Route> {
   var routes = List<Route>(), used = Set<(FrameId, Int)>()
@@ -393,8 +413,9 @@ fn sound_routes(rows: [Row]) -> List<Route> {
       offset_denominator: row.offset_denominator,
     }
 
-    options = row.missing.map(missing => missing.options(row.source.format, row.target.format))
+    var options = row.missing.map(missing => missing.options(row.source.format, row.target.format))
       else Options {}
+    options.limit = row.limits(options.na)
     routes.push(Route { line: routes.size + 1, signal: "s", source, target, scale, options })
   }
 
@@ -444,6 +465,11 @@ fn plain_translate(route: Route, value: i128) -> (i128, Status) {
 
   if code == lowest { lowest += 1 }
   if code == highest { highest -= 1 }
+  if route.options.limit is some(range) {
+    lowest = max(lowest, range.low)
+    highest = min(highest, range.high)
+  }
+
   sent = min(max(rounded, lowest), highest)
   (sent, if sent == rounded { :good } else { :saturated })
 }

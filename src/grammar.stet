@@ -130,6 +130,7 @@ pub spec fn spells_options(words: [List<u8>], options: Options) -> Bool {
     and times_given(words, "na") == Int(options.na is not none)
     and times_given(words, "valid") == Int(options.valid is not none)
     and times_given(words, "timeout") == Int(options.timeout is not none)
+    and times_given(words, "limit") == Int(options.limit is not none)
 }
 
 pub spec fn times_given(words: [List<u8>], name: [u8]) -> Int {
@@ -143,6 +144,7 @@ pub spec fn spells_option(word: [u8], options: Options) -> Bool {
   (name == "na" and options.na is some(code) and spells_number(text, code))
     or (name == "valid" and options.valid is some(range) and spells_range(text, range))
     or (name == "timeout" and options.timeout is some(ms) and spells_number(text, ms))
+    or (name == "limit" and options.limit is some(range) and spells_range(text, range))
 }
 
 pub spec fn spells_range(text: [u8], range: ValidRange) -> Bool {

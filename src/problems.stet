@@ -3,7 +3,7 @@
 
 must not panic
 
-import ./options { OptionName }
+import ./options { OptionName, ValidRange }
 import ./route { Place, Route }
 import ./rows { Malformed }
 
@@ -62,6 +62,13 @@ pub spec fn breaks_rule(route: Route, option: OptionName) -> Bool {
         or range.low > range.high
     }
     :timeout => options.timeout is some(ms) and (options.na is none or ms <= 0)
+    :limit => {
+      range = options.limit else return false
+      not target.holds(range.low)
+        or not target.holds(range.high)
+        or range.low > range.high
+        or (options.na is some(code) and range == ValidRange { low: code, high: code })
+    }
   }
 }
 
@@ -69,6 +76,7 @@ pub spec fn has_sound_options(route: Route) -> Bool {
   not breaks_rule(route, :na)
     and not breaks_rule(route, :valid)
     and not breaks_rule(route, :timeout)
+    and not breaks_rule(route, :limit)
 }
 
 // Every field is inside its frame, no two overlap, whether they're sources or targets, and every

@@ -1,6 +1,6 @@
 import ./format { Format, Width }
 import ./frame { Field, FrameId }
-import ./options { Options, ValidRange }
+import ./options { Options }
 import ./scale { Scale }
 
 fn place(frame: FrameId, start: Size, width: Width) -> Place {
@@ -81,6 +81,24 @@ test "a timeout needs a code, and is at least 1" {
   expect report_on_options(Options { na: 127, timeout: each(1, Int.max_value()) }).is_empty()
   expect report_on_options(Options { na: 127, timeout: each(0, -1) }) == [bad_timeout]
   expect report_on_options(Options { timeout: each(0, 5) }) == [bad_timeout]
+}
+
+const bad_limits = "line 3's option limit must be LOW..HIGH in the target's type, with LOW no more than HIGH, and allow a value other than na"
+
+test "limits need no other option, and rise within the target's type" {
+  fitting = each(ValidRange { low: -128, high: 127 }, ValidRange { low: 7, high: 7 })
+  expect report_on_options(Options { limit: fitting }).is_empty()
+
+  (low, high) = each((-129, 0), (0, 128), (0, 200), (8, 7))
+  expect report_on_options(Options { limit: ValidRange { low, high } }) == [bad_limits]
+  expect report_on_options(Options { na: 0, limit: ValidRange { low, high } })
+    == [bad_code, bad_limits]
+}
+
+test "limits may include the code, but not only the code" {
+  (na, low, high) = each((127, 126, 127), (-128, -128, -127), (127, -128, -128), (-128, 127, 127))
+  expect report_on_options(Options { na, limit: ValidRange { low, high } }).is_empty()
+  expect report_on_options(Options { na, limit: ValidRange { low: na, high: na } }) == [bad_limits]
 }
 
 // There are only two frames, so that fields often meet.

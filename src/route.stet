@@ -27,23 +27,28 @@ pub data Route {
 pub fn Route.translate(self, value: Value) -> Value {
   spec format = @target.field.format
   spec exact = @scale.apply(value)
+  spec limited = if @options.limit is some(range) {
+    min(max(exact, range.low), range.high)
+  } else {
+    exact
+  }
 
   claim format.holds(result) or result == @options.na
-  claim if @options.na is none { result == format.saturate(exact) }
+  claim if @options.na is none { result == format.saturate(limited) }
 
-  // A real reading stops one short of the code.
+  // A real reading stops one short of the code, even if a limit is the code.
   claim if @options.na == format.lowest() and not @is_invalid(value) {
-    result == min(max(exact, format.lowest() + 1), format.highest())
+    result == min(max(limited, format.lowest() + 1), format.highest())
   }
 
   claim if @options.na == format.highest() and not @is_invalid(value) {
-    result == min(max(exact, format.lowest()), format.highest() - 1)
+    result == min(max(limited, format.lowest()), format.highest() - 1)
   }
 
   // A real reading never looks missing, and an invalid one never looks real.
   claim if @options.na is some(code) { (result == code) == @is_invalid(value) }
 
-  nearest = @target.field.format.saturate(@scale.apply(value))
+  nearest = @target.field.format.saturate(@options.limited(@scale.apply(value)))
   code = @options.na else return nearest
   if not @options.is_real(value) { return code }
   if nearest != code { return nearest }
@@ -55,7 +60,7 @@ pub type Status =
   | waiting    // Its source frame has never been routed.
   | stale      // More than `timeout` has passed since that frame was last routed.
   | invalid    // Its latest value was outside `valid`.
-  | saturated  // The rounded result had to be changed to fit, or to avoid the code.
+  | saturated  // The rounded result was changed to fit its field or limits, or to avoid the code.
   | good
 
 // The status of a row that has just been given this value.

@@ -39,3 +39,27 @@ test "a code leaves a field of one bit with one reading" {
 
   expect route_between(format, Scale {}, Options { na: code }).translate(each(-1, 0, 1)) == reading
 }
+
+fn limited_byte(na: Value?, low: Value, high: Value) -> Route {
+  route_between(Format.unsigned(8), Scale {}, Options { na, limit: ValidRange { low, high } })
+}
+
+test "a result outside its limits gets the nearer one, and is saturated" {
+  route = limited_byte(each(none, 0, 255), 10, 20)
+  values: List<Value> = [0, 9, 10, 15, 20, 21, 255]
+  expect values.map(n => route.translate(n)) == [10, 10, 10, 15, 20, 20, 20]
+  expect values.map(n => route.status_of(n))
+    == [:saturated, :saturated, :good, :good, :good, :saturated, :saturated]
+}
+
+test "a real reading stops short of a limit that's the code" {
+  expect [9, 254, 255, 300].map(n => limited_byte(255, 10, 255).translate(n)) == [10, 254, 254, 254]
+  expect [-5, 0, 1, 21].map(n => limited_byte(0, 0, 20).translate(n)) == [1, 1, 1, 20]
+  expect limited_byte(255, 10, 255).status_of(255) == :saturated
+}
+
+test "limits that no table would accept still give a real reading of the target's type" {
+  expect limited_byte(none, 20, 10).translate(each(0, 15, 30)) == 10
+  expect limited_byte(none, 300, 400).translate(0) == 255
+  expect limited_byte(255, 255, 255).translate(0) == 254
+}

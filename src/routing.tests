@@ -1,6 +1,6 @@
 import ./format { Format }
 import ./frame { Field }
-import ./options { Options }
+import ./options { Options, ValidRange }
 import ./route { Place }
 import ./rows { Malformed }
 import ./scale { Scale }
@@ -46,6 +46,14 @@ test "a route from a u8 to an i8 can't have the code 0" {
   route = Route { ..doubling(byte_of(engine, 0), target), options: Options { na: 0 } }
   expect Table.new([route]) fails Refused {
     problems: [:option(problems.BadOption { line: 1, option: :na })],
+  }
+}
+
+test "nor can it have the limits 0 to 200" {
+  target = Place { frame: dash, field: Field { start: 0, format: Format.signed(8) } }
+  options = Options { limit: ValidRange { low: 0, high: 200 } }
+  expect Table.new([Route { ..doubling(byte_of(engine, 0), target), options }]) fails Refused {
+    problems: [:option(problems.BadOption { line: 1, option: :limit })],
   }
 }
 
@@ -215,6 +223,26 @@ test "a bad option refuses its line alone, and the refusal names it" {
 
   [_, only] = report_on("{coolant}\n{signed_row} {words}").lines() else panic("one problem")
   expect only.starts_with("  line 2{named}")
+}
+
+test "bad limits refuse their line alone, and the refusal names them" {
+  (words, named) = each(
+    ("limit=9..0", "'s option limit "),
+    ("limit=0..128", "'s option limit "),
+    ("limit=-129..0", "'s option limit "),
+    ("limit=0..0x80", "'s option limit "),
+    ("limit=127..127 na=127", "'s option limit "),
+    ("limit=5", ` has "limit=5" `),
+    ("limit=", ` has "limit=" `),
+    ("limit=0..9 limit=0..9", ` has "limit=0..9" `),
+  )
+
+  [_, only] = report_on("{coolant}\n{signed_row} {words}").lines() else panic("one problem")
+  expect only.starts_with("  line 2{named}") and only.contains("LOW..HIGH")
+}
+
+test "limits may be the whole of the target's type" {
+  expect problems_of("{signed_row} limit=-128..127").is_empty()
 }
 
 test "a range may have one value, and a code a plus sign" {

@@ -28,7 +28,7 @@ pub table Expected | description: Str {
   scale            | "a scale such as 3 or -5/9, of signed 64-bit integers and with no 0 after the /"
   offset           | "an offset such as -40 or -160/9, of 64-bit integers and with 1 to 2^63 - 1 after the /"
   comment          | "plain text in a comment, where a line break could hide a row"
-  option           | "na=CODE, valid=LOW..HIGH or timeout=MS, each at most once, with 64-bit integers and MS below 2^63"
+  option           | "na=CODE, valid=LOW..HIGH, timeout=MS or limit=LOW..HIGH, each at most once, with 64-bit integers and MS below 2^63"
 }
 
 pub data Malformed { line: Size, expected: Expected, found: Text }
@@ -288,6 +288,7 @@ fn with_option(given: Options, word: Str) -> Options? {
       ..given,
       timeout: try Int.of(try parse_number(text)),
     }
+    "limit" if given.limit is none => Options { ..given, limit: try parse_range(text) }
     else => none
   }
 }

@@ -127,6 +127,14 @@ test "options come in any order" {
   ) == Options { na: -128, valid: ValidRange { low: 0, high: 0xfaff }, timeout: 16 }
 }
 
+test "limits go anywhere among the other options" {
+  var words = ["na=-128", "valid=0..9", "timeout=16"].map(word => "{word}")
+  others = options_in(words.join(" "))
+  words.insert(each(0..4), "limit=-20..0x14")
+  expect options_in(words.join(" "))
+    == Options { ..others, limit: ValidRange { low: -20, high: 20 } }
+}
+
 test "the ways to write an option's number" {
   (word, number) = each(
     ("+127", i128(127)),
@@ -178,6 +186,8 @@ test "a bad number in an option" {
     "",
     each("na={number}", "valid={number}..1", "valid=1..{number}", "timeout={number}"),
   )
+
+  expect_bad_option("", each("limit={number}..1", "limit=1..{number}"))
 }
 
 test "an option can't be given twice, even with the same value" {
@@ -244,6 +254,7 @@ test "any options that are written are read back" (given: Options, is_reversed: 
   if given.na is some(code) { words.push("na={code}") }
   if given.valid is some(range) { words.push("valid={range.low}..{range.high}") }
   if given.timeout is some(ms) { words.push("timeout={ms}") }
+  if given.limit is some(range) { words.push("limit={range.low}..{range.high}") }
   if is_reversed { words.reverse() }
   expect options_in(words.join(" ")) == given
 }
