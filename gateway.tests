@@ -226,6 +226,111 @@ test "na and valid are obeyed with or without a gateway" {
   expect target == body(9, [u8.wrap(sent)])
 }
 
+const limited_signals = """
+  cruise  body:1   0   u8   ->  drive:2  0  u16  100   0  limit=3000..18000
+  load    drive:1  0   u16  ->  body:2   0  u8   1/10  0  limit=0..100
+  trim    drive:1  16  i8   ->  body:2   8  i8   -1    0  limit=-20..0x14
+  """
+
+// Routes each value in turn from this row's source, and expects what's sent and the row's status.
+// Translating the value or its frame without a gateway has to give the same.
+fn expect_sent(text: Str, row: Size, steps: [(Value, Value, Status)]) {
+  var bridge = Gateway.new(Table.parse(text))
+  route = bridge.table.routes[row]
+  for (value, sent, status) in steps {
+    var source = Frame.zeros(route.source.frame), target = Frame.zeros(route.target.frame)
+    source.pack(route.source.field, value)
+    expect bridge.route(source).map(frame => frame.unpack(route.target.field)) == [sent]
+    expect bridge.statuses()[row] == status
+
+    bridge.table.translate(source, edit target)
+    expect target.unpack(route.target.field) == sent
+    expect route.translate(value) == sent and route.status_of(value) == status
+  }
+}
+
+test "a result outside its limits gets the nearer one" {
+  expect_sent(limited_signals, 0, [
+    (0, 3000, :saturated),
+    (29, 3000, :saturated),
+    (30, 3000, :good),
+    (120, 12000, :good),
+    (180, 18000, :good),
+    (181, 18000, :saturated),
+    (255, 18000, :saturated),
+  ])
+}
+
+test "a result is rounded before it's compared with its limits" {
+  expect_sent(limited_signals, 1, [
+    (0, 0, :good),
+    (994, 99, :good),
+    (1005, 100, :good),
+    (1006, 100, :saturated),
+    (65535, 100, :saturated),
+  ])
+}
+
+test "limits are values of the target, even if the scale is negative" {
+  expect_sent(limited_signals, 2, [
+    (-128, 20, :saturated),
+    (-20, 20, :good),
+    (5, -5, :good),
+    (21, -20, :saturated),
+  ])
+
+  var bridge = Gateway.new(Table.parse(limited_signals)), target = body(2, [])
+  incoming = drive(1, [0xff, 0xff, 0x15])
+  expect bridge.route(incoming) == [body(2, [0x64, 0xec])]
+  bridge.table.translate(incoming, edit target)
+  expect target == body(2, [0x64, 0xec])
+}
+
+test "limits apply neither to a field that's waiting nor to what's remembered" {
+  var bridge = Gateway.new(Table.parse(limited_signals))
+  expect bridge.latest(FrameId.drive(2)) == drive(2, [])
+  expect bridge.statuses() == [:waiting, :waiting, :waiting]
+  bridge.remember(drive(2, [0xff, 0xff, 0x33]))
+  expect bridge.latest(FrameId.drive(2)) == drive(2, [0xff, 0xff, 0x33])
+  expect bridge.route(body(1, [0xff])) == [drive(2, [0x50, 0x46, 0x33])]
+}
+
+test "the widest and the narrowest limits" {
+  expect_sent("s drive:1 0 u64 -> body:9 0 u64 1 0 limit=1..0xfffffffffffffffe", 0, [
+    (0, 1, :saturated),
+    (5, 5, :good),
+    (0xffff_ffff_ffff_ffff, 0xffff_ffff_ffff_fffe, :saturated),
+  ])
+
+  value: Value = each(0..256)
+  status: Status = if value == 7 { :good } else { :saturated }
+  expect_sent("s drive:1 0 u8 -> body:9 0 i8 1 0 limit=+7..7", 0, [(value, 7, status)])
+}
+
+test "a missing signal's code is sent whatever its limits are" {
+  row = "s drive:1 0 u8 -> body:9 0 u8 1 0 limit=10..100 na=255 valid=0..250 timeout=5"
+  expect_sent(row, 0, [(250, 100, :saturated), (251, 255, :invalid), (0, 10, :saturated)])
+
+  var bridge = Gateway.new(Table.parse(row))
+  expect bridge.latest(gauges) == body(9, [255])
+  _ = bridge.route(drive(1, [200]))
+  expect bridge.advance_to(6) == [body(9, [255])]
+}
+
+test "a limit that's the code doesn't make a real reading look missing" {
+  row = "s drive:1 0 i16 -> body:9 0 i8 1 0"
+  expect_sent("{row} na=127 limit=0..127", 0, [
+    (126, 126, :good),
+    (127, 126, :saturated),
+    (300, 126, :saturated),
+  ])
+
+  expect_sent("{row} na=-128 limit=-128..-127", 0, [
+    (-300, -127, :saturated),
+    (0, -127, :saturated),
+  ])
+}
+
 test "a scale's fraction and an offset's can add up to a tie" {
   expect sent_for("s drive:1 0 u8 -> body:9 0 i8 1/3 +2/12", [1, 4, 7]) == [0, 2, 2]
   expect sent_for("s drive:1 0 u8 -> body:9 0 i8 -1/3 -1/6", [1, 4, 7]) == [0, -2, -2]

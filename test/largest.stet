@@ -1,6 +1,6 @@
-// Loads a file that uses every frame of both buses, and routes all of them. Then it has two
-// files refused: one whose only overlap is in its last row, and one in which every row overlaps
-// every other. Work that grew with the square of the rows would never end.
+// Loads a file that uses every frame of both buses, and routes all of them, without limits and then
+// with them. Then it has two files refused: one whose only overlap is in its last row, and one in
+// which every row overlaps every other. Work that grew with the square of the rows would never end.
 import gateway { Frame, FrameId, Gateway, Problem, Refused, RowField, Table }
 import grants
 import io
@@ -31,6 +31,17 @@ fn problems_in_file(text: Str) -> List<Problem> {
   panic("a table with overlapping rows was accepted")
 }
 
+fn route_within_limits(text: Str) {
+  var bridge = Gateway.new(load_from_file(text.replace("\n", " limit=100..30000\n")))
+  for number in 0..frame_count {
+    sent = bridge.route(Frame.new(FrameId.body(u16(number)), (u64(number) << 48).le_bytes()))
+    half = number / 2 + Int(number % 4 == 3)
+    if sent.size != 1 or sent[0].payload().le16(19) != u16(half.clamp(100, 30_000)) {
+      panic("with limits, {number} was routed as {sent}")
+    }
+  }
+}
+
 fn main() {
   text = full_table()
   var bridge = Gateway.new(load_from_file(text))
@@ -48,6 +59,8 @@ fn main() {
     kept = bridge.latest(target)
     if kept.payload().le32(19) != 0xffff_0000 + u32(half) { panic("{sent} became {kept}") }
   }
+
+  route_within_limits(text)
 
   late = problems_in_file(text + "s body:0 15 u1 -> drive:0 0 u1 1 0")
   if late is not [:overlap(RowField { line: 262_145, .. }, RowField { line: 1, .. })] {
