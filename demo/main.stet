@@ -1,5 +1,6 @@
 // A small test bench. It loads the table that its argument names, such as demo/routes.txt, and
-// routes a frame from each bus. Then a sensor fails, and the engine falls silent.
+// routes a frame from each bus. Then a sensor fails, the engine falls silent, and the driver asks
+// for cruise speeds that are outside their limits.
 import cli
 import gateway { Field, Format, Frame, FrameId, Gateway }
 import grants
@@ -37,6 +38,11 @@ fn main() -> u8 {
 
   // Nothing more comes from the engine, so the last temperature is withdrawn too.
   advance_and_log(edit bridge, 600)
+  log_statuses(bridge)
+
+  // The drivetrain only accepts cruise speeds from 30 to 180 km/h.
+  route_and_log(edit bridge, Frame.new(FrameId.body(0x31), [255, 0, 0, 0, 0, 0, 0, 0]))
+  route_and_log(edit bridge, Frame.new(FrameId.body(0x31), [20, 0, 0, 0, 0, 0, 0, 0]))
   log_statuses(bridge)
   0
 }

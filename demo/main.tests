@@ -17,7 +17,7 @@ fn run_with_table(text: Str) -> (Int, List<Text>) {
 
 const sample: [u8] = embed "routes.txt"
 
-test "the sample table routes a frame each way, and then loses the engine's signals" {
+test "the sample table routes a frame each way, loses the engine's signals and limits a speed" {
   (code, lines) = run_with_table(sample.utf8_lossy())
   expect code == 0
   expect lines == [
@@ -39,6 +39,13 @@ test "the sample table routes a frame each way, and then loses the engine's sign
     "at  600 ms",
     "out body:0x20 ff80ffffffffffff",
     "now road_speed=stale coolant=stale cruise_speed=good",
+    "in  body:0x31 ff00000000000000",
+    "    cruise_speed: 255 -> 18000",
+    "out drive:0x200 00000000000000006504" + "00".repeat(22),
+    "in  body:0x31 1400000000000000",
+    "    cruise_speed: 20 -> 3000",
+    "out drive:0x200 0000000000000080bb00" + "00".repeat(22),
+    "now road_speed=stale coolant=stale cruise_speed=saturated",
   ]
 }
 
