@@ -1,7 +1,7 @@
 // Rules about several calls of the package, which are made here as a host would make them.
 
 import grants
-import ./gateway { Field, Frame, FrameId, Gateway, Route, Table }
+import ./gateway { Field, Frame, FrameId, Gateway, Options, Route, Table, Value }
 import ./src/format { bits_decide_value }
 
 // `must not panic` lets a function have a `require`, which would make its caller panic instead.
@@ -87,4 +87,66 @@ pub proof fn receivers_and_loggers_agree(bridge: Gateway, row: Size) {
     sent = if bridge.reading(route) is some(value) { route.translate(value) } else { code }
     bits_decide_value(field.format, target.unpack(field), sent)
   }
+}
+
+// A receiver never gets a real reading that's outside its row's limits, in any table.
+pub proof fn readings_stay_within_limits(table: Table, route: Route, value: Value) {
+  require table.routes.has(route), not route.is_invalid(value)
+  claim if route.options.limit is some(range) { range.low <= route.translate(value) <= range.high }
+
+  // A row whose limits had to change its result says so.
+  claim if route.options.limit is some(range)
+      and not (range.low <= route.scale.apply(value) <= range.high) {
+    route.status_of(value) is :saturated
+  }
+}
+
+// If what a row would send without its limits is within them, it sends just that.
+pub proof fn limits_change_nothing_within_them(route: Route, value: Value) {
+  spec unlimited = Route { ..route, options: Options { ..route.options, limit: none } }
+
+  claim if route.options.limit is some(range)
+      and range.low <= unlimited.translate(value) <= range.high {
+    route.translate(value) == unlimited.translate(value)
+  }
+
+  // The same goes for a rounded result that's within them, even if it's the code.
+  claim if route.options.limit is some(range)
+      and range.low <= route.scale.apply(value) <= range.high {
+    route.translate(value) == unlimited.translate(value)
+  }
+}
+
+// Each real reading is within its limits in the frames that are sent, as a receiver unpacks them.
+pub fn sent_frames_keep_limits(edit bridge: Gateway, source: Frame) -> List<Frame> {
+  claim every target in result {
+    every route in bridge.table.routes {
+      if route.joins(source.id, target.id) { is_sent_within_limits(route, source, target) }
+    }
+  } by {
+    if route.joins(source.id, target.id) {
+      delivery_keeps_limits(bridge.table, route, source, target)
+    }
+  }
+
+  bridge.route(source)
+}
+
+pub spec fn is_sent_within_limits(route: Route, source: Frame, target: Frame) -> Bool {
+  range = route.options.limit else return true
+  route.is_invalid(source.unpack(route.source.field))
+    or range.low <= target.unpack(route.target.field) <= range.high
+}
+
+// `Table.translate` delivers its signals too, so this also covers a host that has no gateway.
+pub proof fn delivery_keeps_limits(table: Table, route: Route, source: Frame, target: Frame) {
+  require table.routes.has(route), route.is_delivered(source, target)
+  claim is_sent_within_limits(route, source, target)
+
+  field = route.target.field
+  bits_decide_value(
+    field.format,
+    target.unpack(field),
+    route.translate(source.unpack(route.source.field)),
+  )
 }

@@ -270,7 +270,12 @@ fn parse_options(words: [Str], line: Size) -> Options fails Malformed {
   claim if fails mistake { mistake.line == line }
 
   var given = Options {}
-  for word in words {
+  for at, word in words {
+    invariant spells_options(words[..at], given)
+    invariant every wanted: Options {
+      if spells_options(words, wanted) { is_part_of(given, wanted) }
+    }
+
     given = with_option(given, word) else fail Malformed { line, expected: :option, found: word }
   }
 

@@ -65,3 +65,11 @@ proof fn next_row(lines: [List<u8>], index: Int) {
   prove row_positions(lines)
     == done + range_list(index, lines.size).filter(at => may_have_row(lines[at]))
 }
+
+// Each option that has been given so far has the value that's wanted.
+spec fn is_part_of(given: Options, wanted: Options) -> Bool {
+  (given.na is none or given.na == wanted.na)
+    and (given.valid is none or given.valid == wanted.valid)
+    and (given.timeout is none or given.timeout == wanted.timeout)
+    and (given.limit is none or given.limit == wanted.limit)
+}
