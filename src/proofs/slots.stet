@@ -21,10 +21,12 @@ pub proof fn routing_keeps_field(
 
   claim keeps_field(before, after, route.target)
 
+  // The field is filled, so storing the frame keeps it.
   prove every position: Int {
     if route.target.field.covers(position) { is_filled(before, table.routes, id, position) }
   }
 
+  // None of the incoming frame's rows overlaps it, so delivering keeps it too.
   prove keeps_field(received, after, route.target)
 }
 
