@@ -1,5 +1,5 @@
 # gateway
-A Stet package that translates signals between a body-control bus and a drivetrain bus, as a routing table says. It rescales each signal exactly, rounds half to even, and saturates at the target field's range. A row can also have a code that tells receivers when its signal is missing. The package does no bus I/O and reads no clock: you give it each incoming frame and the time, and it returns the frames to send.
+A Stet package that translates signals between a body-control bus and a drivetrain bus, as a routing table says. It rescales each signal exactly, rounds half to even, and saturates at the target field's range. A row can also have a code that tells receivers when its signal is missing, and limits that are narrower than its field. The package does no bus I/O and reads no clock: you give it each incoming frame and the time, and it returns the frames to send.
 
 ## Using it
 Add it with `stet add DIR bench/gateway`, and write `may use files.read` below its entry in your package.stet. Your own limits need `may read routes.txt`, which can start as a copy of demo/routes.txt.
@@ -32,11 +32,11 @@ Print a refusal as this does, or go through its `problems`. If it's logged, or l
 | `bridge.advance_to(ms)` | Gives the time, which starts at 0 and never goes back. Returns each target in which a real reading has just been replaced by its code, once, in the table's order of the rows that lost one. |
 | `bridge.statuses()` | Lists a `Status` for each of `bridge.table.routes`, with or without options. |
 | `bridge.remember(frame)`, `bridge.latest(id)` | Set and get a frame's contents. Bits that no row has filled keep what was last routed or remembered, and start as zeros. `remember` sets every bit outside the fields with a code. It isn't an arrival, and doesn't change which fields count as filled. |
-| `table.translate(source, edit target)` | Packs one target, for a host that keeps the frames itself. `table.targets_of(id)` lists them. It obeys `na` and `valid`, and ignores `timeout`, as do `route.translate(value)` and `route.status_of(value)`. |
+| `table.translate(source, edit target)` | Packs one target, for a host that keeps the frames itself. `table.targets_of(id)` lists them. It obeys `na`, `valid` and `limit`, and ignores `timeout`, as do `route.translate(value)` and `route.status_of(value)`. |
 | `table.routes_from(id)` | Lists the rows that read a frame, as for a log. |
 | `frame.unpack(field)`, `frame.pack(field, value)` | Read and write one field. They panic unless `field.fits(bus)`, which holds for every field of a table. |
 
-demo/main.stet is a small test bench, which reports a table's problems or else routes a frame each way. It then shows a failed sensor and a silent engine:
+demo/main.stet is a small test bench, which reports a table's problems or else routes a frame each way. It then shows a failed sensor, a silent engine and cruise speeds outside their limits:
 
     stet build demo/main.stet -o tmp/demo && tmp/demo demo/routes.txt
 
@@ -57,7 +57,7 @@ Each line is a row, with spaces or tabs between its words. A `#` starts a commen
 
 The whole table is refused if a line can't be read, a field points outside its frame, an option breaks its rule, or any two fields of one frame overlap, whether they're sources or targets.
 
-## Missing signals
+## Options
 A row's options follow its offset, in any order, each at most once. Their numbers are decimal with an optional sign, or hex after `0x`. Hex is a value and not a bit pattern, so an i8's lowest is `-128` and not `0x80`.
 
 | Option | What it means | Its rule |
@@ -65,14 +65,17 @@ A row's options follow its offset, in any order, each at most once. Their number
 | `na=CODE` | The target's code for "not available". Real readings saturate one short of it. | It's the lowest or highest value of the target's type. |
 | `valid=LOW..HIGH` | The source values that are real readings, ends included. Any other sends the code. | It needs `na`. Both ends fit the source's type, and LOW is no more than HIGH. |
 | `timeout=MS` | The signal is stale once more than MS milliseconds have passed since its source frame was last routed. | It needs `na`, and is from 1 to 2^63 - 1. |
+| `limit=LOW..HIGH` | The target values, after scale and offset, that a real reading is kept within. A rounded result below LOW becomes LOW, and one above HIGH becomes HIGH. | Both ends fit the target's type, and LOW is no more than HIGH. They can't both be the row's code. |
 
-In code, give the `Route` `options: Options { na: -128, valid: ValidRange { low: 0, high: 0xfa0 }, timeout: 500 }`.
+In code, give the `Route` `options: Options { na: -128, valid: ValidRange { low: 0, high: 0xfa0 }, timeout: 500 }`. Limits are a range too, as in `Options { limit: ValidRange { low: 3000, high: 18000 } }`.
+
+Limits apply only to real readings. A code is sent even if it's outside them, and if a limit is the code, readings stop one short of it. What a field holds before its source is first routed, or is given by `remember`, isn't checked against them.
 
 A field with a code holds it from the gateway's start until a real reading arrives, and whenever the latest value is invalid or stale. A row's status is the first of these that applies:
 1. `waiting`: its source frame has never been routed.
 2. `stale`: its timeout has passed.
 3. `invalid`: its latest value was outside `valid`.
-4. `saturated`: the rounded result had to be changed to fit, or to avoid the code.
+4. `saturated`: the rounded result had to be changed to fit its field or its limits, or to avoid the code.
 5. `good`.
 
 ## What's proved
@@ -83,7 +86,8 @@ For every table, frame, value and time:
 - `load` and `Table.parse` accept every well-formed table whose fields neither overlap nor point outside a frame and whose options keep their rules, and `Table.new` accepts every such list of routes. No other `Table` exists.
 - A refusal's `problems` name each line that can't be read and, in the other rows, each field that points outside its frame or overlaps another, and each option that breaks its rule. They blame no other line, field or option, and each pair that they list does overlap.
 - A rescaled value is the exact result, whole or fractional offset included, rounded once, half to even.
-- A value outside the target's range becomes the nearer end of that range, and a real reading stops one short of its row's code. A value becomes the code exactly when it's outside `valid`. A rising real reading never makes the target fall, or rise if the scale is negative.
+- A value outside its row's limits, or the target's range if it has none, becomes the nearer end of them, and a real reading stops one short of its row's code. A value becomes the code exactly when it's outside `valid`. A rising real reading never makes the target fall, or rise if the scale is negative.
+- In any table, a real reading never lands outside its row's limits, with or without a gateway, and one that they change is `saturated`. Limits change no result that's already within them.
 - A value that fits a field is unpacked as it was packed, and is stored in the bits described above.
 - `route` returns each of the incoming frame's targets exactly once, in the order in which that frame's rows first name them, and each holds all of its signals from that frame. So every signal reaches the field that its row in the file names.
 - In every frame that a gateway returns or shows, a field with a code holds that code exactly when its row's status is waiting, stale or invalid. Otherwise it holds the latest reading, rescaled.
@@ -98,7 +102,7 @@ The compiler also checks that `load` changes no file. The `must be proved` line 
 
 ### Where the proofs stop
 - They start from the bytes that the handle's `read` returns, and assume the claims of Stet's standard library. A file that was cut short before it was read, at a row's end, or in or after its offset, can still be a well-formed table.
-- "Well-formed", and what a row means, are defined by src/grammar.stet. It's written apart from the parser, and it's only tested that it matches "The table" and "Missing signals" above.
+- "Well-formed", and what a row means, are defined by src/grammar.stet. It's written apart from the parser, and it's only tested that it matches "The table" and "Options" above.
 
 ## What's checked at run time
 - That a field which you pass to `unpack` or `pack` fits its frame, and that a number which you use as a `Width`, a `Denominator` or a `Value` is in range. The call panics otherwise, unless your own program proves it.
@@ -107,5 +111,5 @@ The compiler also checks that `load` changes no file. The `must be proved` line 
 - That the handle's `read` returns the whole file, or fails if the disk does or the file is over the handle's size limit.
 - The order of a refusal's problems, that none is listed twice, and which word or character of an unreadable line it quotes.
 - That `FrameId.body` and `FrameId.drive` make the id that they're given, and the rest of how frames and refusals print.
-- Size. test/largest.stet loads a file of 262,144 rows and routes every frame of both buses through it, and has it refused for one overlap in its last row. By hand, a table of 4 million rows loaded in about 2.5 seconds and 2.1 GB, and a table like the demo's, without its options, routed 16 to 20 million frames a second.
+- Size. test/largest.stet loads a file of 262,144 rows and routes every frame of both buses through it, with and without limits, and has it refused for one overlap in its last row. By hand, a table of 4 million rows loaded in about 2.5 seconds and 2.2 GB, and a table like the demo's, without its options, routed 16 to 20 million frames a second.
 - That giving the time is cheap when nothing goes stale. test/timeouts.stet gives it before each of a million frames, with 10,000 timeouts running and then with 262,144, in about 2 seconds in all.
