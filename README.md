@@ -79,30 +79,43 @@ A field with a code holds it from the gateway's start until a real reading arriv
 5. `good`.
 
 ## What's proved
-For every table, frame, value and time:
+These hold for every table, frame, value and time.
+
+Loading a table:
 - `load` asks once for the whole of the named file, with no size limit of its own. It fails with `io.Error` exactly when that read fails.
-- A table from `load` or `Table.parse` has one route for each row of the text, in order, with that row's line number, name, fields, scale, offset and options. No row is lost, misread or made up, so a line that can't be read refuses the table.
-- No table is accepted if a comment holds one of those five characters, so no row can hide behind one.
-- `load` and `Table.parse` accept every well-formed table whose fields neither overlap nor point outside a frame and whose options keep their rules, and `Table.new` accepts every such list of routes. No other `Table` exists.
-- A refusal's `problems` name each line that can't be read and, in the other rows, each field that points outside its frame or overlaps another, and each option that breaks its rule. They blame no other line, field or option, and each pair that they list does overlap.
-- A rescaled value is the exact result, whole or fractional offset included, rounded once, half to even.
-- A value outside its row's limits, or the target's range if it has none, becomes the nearer end of them, and a real reading stops one short of its row's code. A value becomes the code exactly when it's outside `valid`. A rising real reading never makes the target fall, or rise if the scale is negative.
-- In any table, a real reading never lands outside its row's limits, with or without a gateway, and one that they change is `saturated`. Limits change no result that's already within them.
-- A value that fits a field is unpacked as it was packed, and is stored in the bits described above.
-- `route` returns each of the incoming frame's targets exactly once, in the order in which that frame's rows first name them, and each holds all of its signals from that frame. So every signal reaches the field that its row in the file names.
+- A table from `load` or `Table.parse` has one route for each row of the text, in order, with that row's line number, name, fields, scale, offset and options. No row is lost, misread or made up.
+- A table is accepted exactly when every line can be read, no field overlaps another or points outside its frame, and every option keeps its rule. `Table.new` checks routes in the same way, and there's no other way to make a `Table`.
+- No table is accepted if a comment holds U+000B, U+000C, U+0085, U+2028 or U+2029, so no row can hide behind one.
+- A refusal's `problems` name each line that can't be read, and each field or option at fault in the other rows. They blame nothing else, and each pair that they list does overlap.
+- The message for an unreadable line (a `Malformed`) has nothing but printable ASCII and tabs.
+
+Rescaling a value, with or without a gateway:
+- A source value gives its row's code exactly when it's outside `valid`. Any other is a real reading.
+- A real reading's exact result, offset included, is rounded once, half to even.
+- A result outside the row's limits, or the target's range if it has none, becomes the nearer end. It stops one short of the row's code. A result that had to be changed is `saturated`.
+- So a real reading never lands outside its row's limits, and limits change no result that's already within them.
+- Nothing wraps: a higher real reading never gives a lower result. With a negative scale, it never gives a higher one.
+
+Packing and routing:
+- A value that fits a field is unpacked as it was packed, and is stored as "The buses" describes.
+- `route` returns each of the incoming frame's targets exactly once, in the order in which that frame's rows first name them. Each holds all of its signals from that frame.
+- `route` stores the incoming frame as it arrives, apart from its filled fields. A field is *filled* from the start if it has a code, and otherwise once its row's source frame has been routed.
+- Beyond that, `route` changes only the fields that the incoming frame's signals go to, and so does `table.translate`. So the only frame that changes a filled field by arriving is its row's source.
+- `remember` sets every bit of its frame, apart from the fields with a code.
+
+Missing signals:
 - In every frame that a gateway returns or shows, a field with a code holds that code exactly when its row's status is waiting, stale or invalid. Otherwise it holds the latest reading, rescaled.
-- `statuses` gives each row the status described above. A frame arrives only by `route`, at the gateway's time, which only `advance_to` moves, and never back.
-- `advance_to` changes no bit outside the fields that go stale in that call. It returns just the targets that lost a real reading, each once, with all of its replacements, in the table's order of the rows that lost one.
-- Once a row has filled its field, no frame but that row's source changes that field by arriving, not even the field's own. `remember` changes it only if it has no code. A field counts as filled just when it has a code, or its row's source frame has been given to that gateway's `route`.
-- Outside its filled fields, an incoming frame is stored as it arrives. In every other frame, `route` changes only the fields that the incoming frame's signals go to.
-- No table's text, incoming frame or time can make the package overflow, panic or loop forever, short of running out of memory.
-- A `Malformed`, which quotes an unreadable line, prints as nothing but printable ASCII and tabs.
+- `statuses` gives each row the status that "Options" describes. A frame arrives only by `route`, at the gateway's time. Only `advance_to` moves that time, and never back.
+- `advance_to` changes no bit outside the fields that go stale in that call. It returns just the targets that lost a real reading, in the table's order of the rows that lost one. Each comes once, with all of its new codes.
+
+No table's text, incoming frame or time can make the package overflow, panic or loop forever, short of running out of memory.
 
 The compiler also checks that `load` changes no file. The `must be proved` line in gateway.stet binds every file in src/, so `stet prove` refuses a claim there that's only tested. test/must_be_proved.sh checks that it still does.
 
 ### Where the proofs stop
-- They start from the bytes that the handle's `read` returns, and assume the claims of Stet's standard library. A file that was cut short before it was read, at a row's end, or in or after its offset, can still be a well-formed table.
-- "Well-formed", and what a row means, are defined by src/grammar.stet. It's written apart from the parser, and it's only tested that it matches "The table" and "Options" above.
+- The rules for limits are about readings, and not about every frame that's sent. A code can be outside the limits. So can a field with no code: until its source is routed, it holds zeros or whatever its own frame arrived with, and `remember` can overwrite it at any time, even while its row is `good`. Another row's signal then sends it as it is.
+- The proofs start from the bytes that the handle's `read` returns, and assume the claims of Stet's standard library. A file that was cut short before it was read can still load, without its later rows, and with its last row's offset or options shortened or its options lost.
+- Which lines can be read, and what a row means, are defined by src/grammar.stet. It's written apart from the parser, and it's only tested that it matches "The table" and "Options" above.
 
 ## What's checked at run time
 - That a field which you pass to `unpack` or `pack` fits its frame, and that a number which you use as a `Width`, a `Denominator` or a `Value` is in range. The call panics otherwise, unless your own program proves it.
