@@ -23,3 +23,28 @@ None of these breaks the spec or a ticket, but each could hurt a user. The first
 5. **A table that can't be opened is reported as `"."`.** With no routes.txt, README.md's example prints `".": no such file or folder`, and so does the demo. Should they name the file?
 
 The two open questions in NOTES.md, about a limit that's also the code, behave as described there.
+
+## 2027-01-07, at 42c0181 (a second look at the same code)
+No bug was found.
+
+### What was tried
+- Handles for a folder, for listed files, and from a writable grant with a size limit. The names included `..`, an absolute path, and links that loop, dangle or leave the folder. Also 200 loads at once, a load after its deadline, and a pipe that stalls between rows. Each gave the whole table or an error.
+- A table that's replaced while it's being loaded, by a rename, by overwriting and by truncating. See 8 below.
+- Every field that either bus can have (32,896), 300,000 extreme scales with many ties built from a known answer, and 3,000 densely packed tables of up to 300 rows with 300,000 calls. Optimized and development builds both agreed with a new model in exact fractions. So did JavaScript and Wasm builds, on all of the fields and a tenth as many scales and tables.
+- The largest table that can be accepted: 10,485,760 rows of one bit, each with a code and a timeout. It loaded in 8 seconds, every frame was routed in 5, and every row went stale in one call of 3, in 6.1 GB. A frame with 256 targets takes about 0.1 ms.
+- A host that tries to edit or forge a `Table`, a `Gateway` or a frame's id, or passes a bad field, width, denominator or value. Each was refused by the compiler, or panicked as README.md says.
+- A released host in which eight tasks share one gateway, for 1.6 million frames.
+- Near misses in a row, such as `1_000`, `1e2`, `0.5..9`, a Unicode minus, a missing name or offset, and two rows on one line. All were refused.
+- Giving a gateway the frames that it sent. See 6 below.
+
+### For the owner to decide
+These are numbered on from the first review's, and none breaks the spec or a ticket. The first two use this table:
+
+    speed   drive:1  0  u8  ->  body:9   0  u8  1  0  na=255 timeout=100
+    cruise  body:2   0  u8  ->  drive:1  8  u8  1  0
+
+6. **A gateway takes its own frames for real readings, if it's given them back.** That happens on a bus that echoes what's sent, or when a logger replays a whole capture. Route body:2 `78`, and give back the drive:1 `00 78` that it returns. Then body:9 goes out as a speed of 0, and the row is `good`, though the engine has never spoken. If the engine sends `58` once and falls silent, and body:2 is routed and echoed every 80 ms, the speed stays 88 and `good`. Two frames that are each other's targets echo without end. The package can't tell who sent a frame. Should README.md tell hosts to drop their own?
+7. **A stale reading is still sent in its source frame, if that's also a target.** Route drive:1 `58`, and give the time 5000, which returns body:9 `ff`. Routing body:2 `78` then returns drive:1 `58 78`. So the body bus is told that the speed is missing, while the drivetrain gets the old 88 in a new frame. SPEC.md says to keep those bits. Should README.md warn of it?
+8. **A table that's rewritten in place while it's loaded can load as no rows, or as a mix of two versions.** One process rewrote a file of 2,000 rows over and over, while another loaded it 3,000 times. When it truncated first, as a plain save does, 2,599 loads gave an empty table and 63 gave just 1,232 rows. When it overwrote, 10 gave rows from both versions. None of those failed. A rename was always safe. Getting the file there whole is the host's job, but should README.md say to replace it by a rename, and should an empty file be refused?
+9. **A row that's commented out in another style is still routed.** `//cruise body:1 0 u8 -> drive:2 0 u16 100 0` loads, and body:1 `78` returns drive:2 `e0 2e`. Rows that begin `;cruise` or `--cruise` load too, since the marker becomes part of the name. With a space after `//`, the table is refused. Should a name have to begin with a letter or a digit?
+10. **A row can still hide in a comment behind a byte that some tools take for a line ending.** `# x`, then U+001E or the single byte 0x85 (Latin-1's "next line"), then a row, loads with no rows. The ticket lists just five characters, and asks for 0x85 to be accepted, so this is only worth changing if tables come from such tools.
