@@ -295,6 +295,46 @@ test "limits apply neither to a field that's waiting nor to what's remembered" {
   expect bridge.route(body(1, [0xff])) == [drive(2, [0x50, 0x46, 0x33])]
 }
 
+const cruise_signals = """
+  cruise  body:1  0  u8  ->  drive:2  0   u16  100  0  limit=3000..18000
+  other   body:3  0  u8  ->  drive:2  16  u8   1    0
+  """
+
+test "setting a frame's spare bits leaves its live readings alone" {
+  var bridge = Gateway.new(Table.parse(cruise_signals))
+  _ = bridge.route(body(1, [0x78]))
+  bridge.remember(drive(2, [0xff, 0xff, 0xff, 0x55]))
+  expect bridge.latest(FrameId.drive(2)) == drive(2, [0xe0, 0x2e, 0xff, 0x55])
+  expect bridge.route(body(3, [0x07])) == [drive(2, [0xe0, 0x2e, 0x07, 0x55])]
+  bridge.remember(drive(2, [0x00, 0x00, 0x00, 0xaa]))
+  expect bridge.latest(FrameId.drive(2)) == drive(2, [0xe0, 0x2e, 0x07, 0xaa])
+  expect bridge.statuses() == [:good, :good]
+}
+
+test "a field can be given any start value until its source is routed" {
+  var bridge = Gateway.new(Table.parse(cruise_signals))
+  bridge.remember(drive(2, [0xb8, 0x0b, 0x33]))
+  expect bridge.route(body(3, [0x07])) == [drive(2, [0xb8, 0x0b, 0x07])]
+  bridge.remember(drive(2, [0xff, 0xff, 0x33]))
+  expect bridge.latest(FrameId.drive(2)) == drive(2, [0xff, 0xff, 0x07])
+  expect bridge.route(body(1, [0xff])) == [drive(2, [0x50, 0x46, 0x07])]
+}
+
+// drive:1 is both a source and a target.
+const two_way_signals = """
+  speed   drive:1  0  u8  ->  body:9   0  u8  1  0  na=255 timeout=100
+  cruise  body:2   0  u8  ->  drive:1  8  u8  1  0
+  """
+
+test "remembering a frame that's a source too keeps its readings, and isn't an arrival" {
+  var bridge = Gateway.new(Table.parse(two_way_signals))
+  _ = bridge.route(body(2, [0x78]))
+  bridge.remember(drive(1, [0x58, 0x00, 0x11]))
+  expect bridge.latest(FrameId.drive(1)) == drive(1, [0x58, 0x78, 0x11])
+  expect bridge.latest(gauges) == body(9, [0xff])
+  expect bridge.statuses() == [:waiting, :good]
+}
+
 test "the widest and the narrowest limits" {
   expect_sent("s drive:1 0 u64 -> body:9 0 u64 1 0 limit=1..0xfffffffffffffffe", 0, [
     (0, 1, :saturated),
