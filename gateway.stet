@@ -346,15 +346,14 @@ pub spec fn Gateway.has_lost(self, before: Gateway, route: Route) -> Bool {
   before.reading(route) is not none and @reading(route) is none
 }
 
-// If the row has a code, its field holds that exactly when its signal is missing, and otherwise
-// holds the latest reading, rescaled.
+// The row's field holds its latest reading, rescaled, which is never its code. If its signal is
+// missing, the field holds the code, if there is one.
 pub spec fn Gateway.tells_truth(self, route: Route) -> Bool {
-  code = route.options.na else return true
   (target, field) = (contents(@slots, route.target.frame), route.target.field)
   if @reading(route) is some(value) {
-    target.holds(field, route.translate(value)) and route.translate(value) != code
+    target.holds(field, route.translate(value)) and route.translate(value) != route.options.na
   } else {
-    target.holds(field, code)
+    if route.options.na is some(code) { target.holds(field, code) }
   }
 }
 

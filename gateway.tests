@@ -643,11 +643,11 @@ fn Model.write(edit self, place: Place, number: i128) {
   plain_write(edit @payloads.get_or_insert(place.frame, blank), place.field, number)
 }
 
-fn Model.store(edit self, frame: Frame, keeps_readings: Bool) {
+fn Model.store(edit self, frame: Frame) {
   var contents = copy frame.payload()
   for row, route in @routes {
-    is_kept = route.options.na is not none or (keeps_readings and @statuses[row] != :waiting)
-    if is_kept and route.target.frame == frame.id {
+    is_filled = route.options.na is not none or @statuses[row] != :waiting
+    if is_filled and route.target.frame == frame.id {
       earlier = plain_read(@payloads[frame.id], route.target.field)
       plain_write(edit contents, route.target.field, earlier)
     }
@@ -657,7 +657,7 @@ fn Model.store(edit self, frame: Frame, keeps_readings: Bool) {
 }
 
 fn Model.route(edit self, incoming: Frame) -> List<Frame> {
-  @store(incoming, true)
+  @store(incoming)
   @arrivals[incoming.id] = @time
   var targets = List<FrameId>()
   for row, route in copy @routes {
@@ -701,7 +701,7 @@ test "it routes as the plain model does" (rows: [Row], traffic: [(Wait, Call, No
       :route => expect bridge.route(frame) == model.route(frame)
       :remember => {
         bridge.remember(frame)
-        model.store(frame, false)
+        model.store(frame)
       }
     }
 

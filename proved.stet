@@ -89,6 +89,21 @@ pub proof fn receivers_and_loggers_agree(bridge: Gateway, row: Size) {
   }
 }
 
+// While a logger is told that a row has a reading, a receiver finds that reading in its field, and
+// within its limits. This too holds of any gateway, whatever it has been given.
+pub proof fn live_readings_are_what_receivers_get(bridge: Gateway, row: Size) {
+  require row < bridge.table.routes.size, bridge.statuses()[row] is :good | :saturated
+
+  spec route = bridge.table.routes[row]
+  spec received = bridge.latest(route.target.frame).unpack(route.target.field)
+  claim bridge.latest_value(route) is some(value) and received == route.translate(value)
+  claim if route.options.limit is some(range) { range.low <= received <= range.high }
+
+  if bridge.latest_value(route) is some(value) {
+    bits_decide_value(route.target.field.format, received, route.translate(value))
+  }
+}
+
 // A receiver never gets a real reading that's outside its row's limits, in any table.
 pub proof fn readings_stay_within_limits(table: Table, route: Route, value: Value) {
   require table.routes.has(route), not route.is_invalid(value)
