@@ -15,7 +15,7 @@ The ticket for `limit` doesn't mention `na`, and the two clash when a limit is t
 7. The routing table's file is never changed.
 8. A table is made from the whole of its file. No row is lost, misread or made up.
 9. A refusal names every line that can't be read and every other row that's at fault, and blames no sound one.
-10. Once a row with no code has filled its field, only that row's source frame or `remember` changes that field. Only its row's source frame or going stale changes a field with a code.
+10. Once a row has filled its field, only its source's arrival or its going stale changes that field. A field with a code is filled from the start.
 11. No row is silently lost in a comment through U+000B, U+000C, U+0085, U+2028 or U+2029.
 12. In every frame that a gateway returns or shows, a field with a code holds that code exactly when its signal is waiting, stale or invalid. Otherwise it holds the latest reading, rescaled. So a real reading never looks missing, and a missing one never looks real.
 13. The passing of time changes no bit outside the fields that go stale.
@@ -33,7 +33,7 @@ The ticket for `limit` doesn't mention `na`, and the two clash when a limit is t
 - Targets are returned in the order in which the incoming frame's rows first name them. A frame that no row reads returns nothing, and isn't an error.
 - Giving the time returns no frame for a signal that's still waiting, or that goes stale while it's invalid, since no real reading is lost. A host that wants to send the codes at the start can get them from `latest`.
 - A negative time is earlier than any gateway's, so it changes nothing.
-- A status is about the value that was last routed, whatever `remember` has since put in its source or target.
+- A status is about the value that was last routed, whatever `remember` has since put in its source.
 - The table's order, for routes built in code, is that of their list and not of their `line`s.
 - A table with no rows is accepted. Signals' names are only labels, and may repeat.
 - A refusal lists the unreadable lines, each with its first mistake, then the fields outside their frames, then the overlaps, then the options that break their rules. Every overlapping field is named, but not every pair.

@@ -31,7 +31,7 @@ Print a refusal as this does, or go through its `problems`. If it's logged, or l
 | `bridge.route(frame)` | Returns each target frame that this frame's signals go to. If the frame is itself a target, the fields that rows have already filled, and those with a code, keep their contents, and its other bits are stored as they arrive. |
 | `bridge.advance_to(ms)` | Gives the time, which starts at 0 and never goes back. Returns each target in which a real reading has just been replaced by its code, once, in the table's order of the rows that lost one. |
 | `bridge.statuses()` | Lists a `Status` for each of `bridge.table.routes`, with or without options. |
-| `bridge.remember(frame)`, `bridge.latest(id)` | Set and get a frame's contents. Bits that no row has filled keep what was last routed or remembered, and start as zeros. `remember` sets every bit outside the fields with a code. It isn't an arrival, and doesn't change which fields count as filled. |
+| `bridge.remember(frame)`, `bridge.latest(id)` | Set and get a frame's contents. Bits that no row has filled keep what was last routed or remembered, and start as zeros. `remember` leaves the filled fields alone, as `route` does, and sets every other bit, so it can give start values. It isn't an arrival, and changes neither a status nor which fields count as filled. |
 | `table.translate(source, edit target)` | Packs one target, for a host that keeps the frames itself. `table.targets_of(id)` lists them. It obeys `na`, `valid` and `limit`, and ignores `timeout`, as do `route.translate(value)` and `route.status_of(value)`. |
 | `table.routes_from(id)` | Lists the rows that read a frame, as for a log. |
 | `frame.unpack(field)`, `frame.pack(field, value)` | Read and write one field. They panic unless `field.fits(bus)`, which holds for every field of a table. |
@@ -69,7 +69,7 @@ A row's options follow its offset, in any order, each at most once. Their number
 
 In code, give the `Route` `options: Options { na: -128, valid: ValidRange { low: 0, high: 0xfa0 }, timeout: 500 }`. Limits are a range too, as in `Options { limit: ValidRange { low: 3000, high: 18000 } }`.
 
-Limits apply only to real readings. A code is sent even if it's outside them, and if a limit is the code, readings stop one short of it. What a field holds before its source is first routed, or is given by `remember`, isn't checked against them.
+Limits apply only to real readings. A code is sent even if it's outside them, and if a limit is the code, readings stop one short of it. What a field holds before its source is first routed, such as a start value from `remember`, isn't checked against them.
 
 A field with a code holds it from the gateway's start until a real reading arrives, and whenever the latest value is invalid or stale. A row's status is the first of these that applies:
 1. `waiting`: its source frame has never been routed.
@@ -101,7 +101,8 @@ Packing and routing:
 - `route` returns each of the incoming frame's targets exactly once, in the order in which that frame's rows first name them. Each holds all of its signals from that frame.
 - `route` stores the incoming frame as it arrives, apart from its filled fields. A field is *filled* from the start if it has a code, and otherwise once its row's source frame has been routed.
 - Beyond that, `route` changes only the fields that the incoming frame's signals go to, and so does `table.translate`. So the only frame that changes a filled field by arriving is its row's source.
-- `remember` sets every bit of its frame, apart from the fields with a code.
+- `remember` sets every bit of its frame, apart from its filled fields.
+- So once a row has filled its field, only its source's arrival or its going stale changes that field. While a row is good or saturated, its field holds its latest reading, rescaled and within its limits, in every frame that a gateway returns or shows.
 
 Missing signals:
 - In every frame that a gateway returns or shows, a field with a code holds that code exactly when its row's status is waiting, stale or invalid. Otherwise it holds the latest reading, rescaled.
@@ -113,7 +114,7 @@ No table's text, incoming frame or time can make the package overflow, panic or 
 The compiler also checks that `load` changes no file. The `must be proved` line in gateway.stet binds every file in src/, so `stet prove` refuses a claim there that's only tested. test/must_be_proved.sh checks that it still does.
 
 ### Where the proofs stop
-- The rules for limits are about readings, and not about every frame that's sent. A code can be outside the limits. So can a field with no code: until its source is routed, it holds zeros or whatever its own frame arrived with, and `remember` can overwrite it at any time, even while its row is `good`. Another row's signal then sends it as it is.
+- The rules for limits are about readings, and not about every frame that's sent. A code can be outside the limits. So can a field with no code until its source is routed, since it holds zeros, or whatever its own frame arrived with or was given by `remember`. Another row's signal then sends it as it is.
 - The proofs start from the bytes that the handle's `read` returns, and assume the claims of Stet's standard library. A file that was cut short before it was read can still load, without its later rows, and with its last row's offset or options shortened or its options lost.
 - Which lines can be read, and what a row means, are defined by src/grammar.stet. It's written apart from the parser, and it's only tested that it matches "The table" and "Options" above.
 

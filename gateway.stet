@@ -127,12 +127,12 @@ pub fn Gateway.latest(self, id: FrameId) -> Frame {
 }
 
 // Sets a frame's bits without routing it, as for a target whose spare bits should be ones. That
-// changes neither a field with a code, nor which fields count as filled.
+// changes neither a field that its row has filled, nor which fields count as filled.
 pub fn Gateway.remember(edit self, frame: Frame) {
   claim identical(@table, old @table) and @time == old @time
   claim every id: FrameId { id == frame.id or @latest(id) == (old self).latest(id) }
   claim every position: Int {
-    giver = if @is_coded(frame.id, position) { (old self).latest(frame.id) } else { frame }
+    giver = if @is_filled(frame.id, position) { (old self).latest(frame.id) } else { frame }
     @latest(frame.id).bit(position) == giver.bit(position)
   }
 
@@ -140,16 +140,16 @@ pub fn Gateway.remember(edit self, frame: Frame) {
 
   // The steps here only make the proof quicker and steadier.
   prove every position: Int {
-    @is_coded(frame.id, position)
-      == any field in slot_at(@slots, frame.id).coded { field.covers(position) }
+    @is_filled(frame.id, position)
+      == any field in slot_at(@slots, frame.id).filled { field.covers(position) }
   }
 
   edit slot = slot_for(edit @slots, frame.id)
-  slot.frame = merge(frame, slot.frame, slot.coded)
+  slot.frame = merge(frame, slot.frame, slot.filled)
 
   prove slots.differ_only_in_contents(old @slots, @slots)
   prove every route in @table.routes {
-    if route.has_code() { keeps_field(old @slots, @slots, route.target) }
+    if (old self).has_filled(route) { keeps_field(old @slots, @slots, route.target) }
   }
 
   proof kept_fields_tell_truth(old self, @slots)

@@ -70,7 +70,7 @@ fn padded(id: FrameId, start: [u8]) -> Frame {
   Frame.new(id, concat([start, List.filled(id.bus.payload_size - start.size, u8(0))]))
 }
 
-test "a routed signal stays when its target frame arrives, until `remember` replaces it" {
+test "a routed signal stays when its target frame arrives or is remembered" {
   var bridge = Gateway.new(Table.parse(two_signals))
   _ = bridge.route(padded(coolant, [0x5a]))
   expect bridge.route(padded(gauges, [0x00, 0x00, 0x77])).is_empty()
@@ -78,9 +78,9 @@ test "a routed signal stays when its target frame arrives, until `remember` repl
   expect bridge.route(padded(speed, [0x32])) == [padded(gauges, [0x5a, 0x32, 0x77])]
 
   bridge.remember(padded(gauges, [0x11, 0x22, 0x33]))
-  expect bridge.latest(gauges) == padded(gauges, [0x11, 0x22, 0x33])
+  expect bridge.latest(gauges) == padded(gauges, [0x5a, 0x32, 0x33])
   _ = bridge.route(padded(gauges, [0xaa, 0xbb, 0xcc]))
-  expect bridge.latest(gauges) == padded(gauges, [0x11, 0x22, 0xcc])
+  expect bridge.latest(gauges) == padded(gauges, [0x5a, 0x32, 0xcc])
 }
 
 test "a field takes the arriving bits until its source is routed, and not just remembered" {

@@ -22,7 +22,6 @@ pub data Slot {
   // The positions in the table of the rows that read it and have a timeout.
   timed_rows: List<Size> = [],
   filled: List<Field> = [],  // The fields that rows have filled, with a reading or a code.
-  coded: List<Field> = [],   // The fields that have a code, which are filled from the start.
 }
 
 pub type Slots = Map<FrameId, Slot>
@@ -49,16 +48,11 @@ pub spec fn are_kept_for(slots: Slots, routes: [Route]) -> Bool {
           has_filled(slots, route) and route.target.frame == id and route.target.field == field
         }
       })
-      and (every row: Size {
+      and every row: Size {
         slot.timed_rows.has(row)
           == (row < routes.size
             and routes[row].source.frame == id
             and routes[row].options.timeout is not none)
-      })
-      and every field: Field {
-        slot.coded.has(field) == any route in routes {
-          route.has_code() and route.target.frame == id and route.target.field == field
-        }
       }
   }
 }
@@ -83,7 +77,6 @@ pub fn first_slots(table: Table) -> Slots {
     edit slot = slot_for(edit slots, route.target.frame)
     slot.frame.pack(route.target.field, code)
     slot.filled.push(route.target.field)
-    slot.coded.push(route.target.field)
   }
 
   slots

@@ -58,6 +58,11 @@ fn main() {
     _ = bridge.route(Frame.new(target, [0xff; 32]))
     kept = bridge.latest(target)
     if kept.payload().le32(19) != 0xffff_0000 + u32(half) { panic("{sent} became {kept}") }
+
+    // So does a host that sets the spare bits.
+    bridge.remember(Frame.new(target, [0x55; 32]))
+    shown = bridge.latest(target)
+    if shown.payload().le32(19) != 0x5555_0000 + u32(half) { panic("{sent} became {shown}") }
   }
 
   route_within_limits(text)

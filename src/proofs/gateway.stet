@@ -14,10 +14,10 @@ proof fn code_means_missing(bridge: Gateway, route: Route) {
   }
 }
 
-// A field with a code whose bits are as they were still holds what was due in it.
+// A filled field whose bits are as they were still holds what was due in it.
 proof fn kept_fields_tell_truth(before: Gateway, after: Slots) {
   claim every route in before.table.routes {
-    if route.has_code() and keeps_field(before.slots, after, route.target) {
+    if before.has_filled(route) and keeps_field(before.slots, after, route.target) {
       slot_at(after, route.target.frame).frame.holds(route.target.field, before.due(route))
     }
   } by {
