@@ -417,6 +417,15 @@ test "a line break in a comment is found after bytes that aren't UTF-8" {
   }
 }
 
+test "a file with a row that's commented out in another style is refused" {
+  folder = fake_folder()
+  name = each("", "  ") + each("//other", ";other", "--other", "/*other", "'other", "//")
+  folder.save("routes.txt", cruise_signals.replace("other", name))
+  expect load(folder.readable, "routes.txt") fails Refused {
+    problems: [:malformed(Malformed { line: 2, .. })],
+  }
+}
+
 test "a missing file and a bad table are different failures" {
   folder = fake_folder()
   expect load(folder.readable, "routes.txt") fails io.Error { reason: :missing, .. }

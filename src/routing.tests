@@ -253,3 +253,33 @@ test "a row whose option breaks its rule is still checked for overlaps" {
   expect problems_of("{speed}\nb drive:3 0 u8 -> body:9 8 i8 1 0 na=0\njunk")
     is [:malformed(_), :overlap(_, _), :option(_)]
 }
+
+const cruise = "cruise  body:1  0  u8  ->  drive:2  0   u16  100  0  limit=3000..18000"
+
+// The table's second row begins with this name.
+fn with_second_name(name: Str) -> Text {
+  "{cruise}\n{name}  body:3  0  u8  ->  drive:2  16  u8  1  0"
+}
+
+test "a row that's commented out in another style refuses its line alone" {
+  name = each("//other", ";other", "--other", "/*other", "'other", "//", "// other")
+  [_, only] =
+    report_on(with_second_name(each("", "  ", "\t") + name)).lines() else panic("one problem")
+  expect only.starts_with("  line 2 has ") and only.contains("only # starts a comment")
+}
+
+test "a refusal names every row that's commented out in another style" {
+  expect problems_of(";" + with_second_name(";other"))
+    is [:malformed(Malformed { line: 1, .. }), :malformed(Malformed { line: 2, .. })]
+}
+
+test "a name may begin with a digit, `_` or what isn't ASCII, and may go on with anything" {
+  name = each("_other", "2nd", "Öl", "door.left", "km/h;raw")
+  expect Table.parse(with_second_name(name)).routes.map(route => route.signal) == ["cruise", name]
+  expect Table.parse(with_second_name("#other")).routes.size == 1
+}
+
+test "a route that's built in code may have any name" {
+  route = Route { ..doubling(byte_of(engine, 0), byte_of(dash, 0)), signal: each("//other", "") }
+  expect Table.new([route]).routes == [route]
+}
