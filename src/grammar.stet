@@ -65,16 +65,28 @@ pub spec fn has_line_break(comment: [u8]) -> Bool {
     or comment.contains("\u{2029}")
 }
 
+// Whether the line's first word, before any #, begins with an ASCII punctuation mark other than _.
+pub spec fn looks_commented_out(line: [u8]) -> Bool {
+  word = row_on(line).word_list().first() else return false
+  word.size > 0 and word[0] != '_' and word[0] is '!'..='/' | ':'..='@' | '['..='`' | '{'..='~'
+}
+
 // The words are SIGNAL FRAME BIT TYPE -> FRAME BIT TYPE SCALE OFFSET, and then any options.
 pub spec fn spells_route(words: [List<u8>], route: Route) -> Bool {
   words.size >= 10
     and words[0] == route.signal
+    and is_name(words[0])
     and spells_place(words[1], words[2], words[3], route.source)
     and words[4] == "->"
     and spells_place(words[5], words[6], words[7], route.target)
     and spells_ratio(words[8], route.scale.numerator, route.scale.denominator)
     and spells_offset(words[9], route.scale.offset, route.scale.offset_denominator)
     and spells_options(words[10..], route.options)
+}
+
+// It begins with a letter, a digit, _ or a character that isn't ASCII.
+pub spec fn is_name(word: [u8]) -> Bool {
+  word.size > 0 and word[0] is 'a'..='z' | 'A'..='Z' | '0'..='9' | '_' | 0x80..=0xff
 }
 
 pub spec fn spells_place(

@@ -4,7 +4,8 @@ must not panic
 
 import ./frame { Frame, FrameId }
 import ./grammar {
-  has_break_in_comment, lines_of, spells_readable_routes, spells_table, unreadable_lines,
+  has_break_in_comment, lines_of, looks_commented_out, spells_readable_routes, spells_table,
+  unreadable_lines,
 }
 import ./problems { Problem, is_sound, names_faults }
 import ./route { Route }
@@ -67,6 +68,11 @@ pub fn Table.parse(text: Str) -> Table fails Refused {
   // Nor does any comment hold what an editor could show as a row on a line of its own.
   claim if succeeds {
     every line in lines_of(text) { not has_break_in_comment(line) }
+  }
+
+  // Nor is a row routed that its author may have meant to comment out.
+  claim if succeeds {
+    every line in lines_of(text) { not looks_commented_out(line) }
   }
 
   // A well-formed table with no fault is never refused.

@@ -279,6 +279,20 @@ test "a name may begin with a digit, `_` or what isn't ASCII, and may go on with
   expect Table.parse(with_second_name("#other")).routes.size == 1
 }
 
+const name_starts = "abcdefghijklmnopqrstuvwxyzABCDEFGHIJKLMNOPQRSTUVWXYZ0123456789_"
+
+test "of the ASCII characters, only a letter, a digit or `_` can begin a name" {
+  first = u8(each(0..128))
+  text = with_second_name("{Char(first)}other")
+  if first == '#' {
+    expect Table.parse(text).routes.size == 1
+  } else if name_starts.has(first) or " \t\n\r\u{c}".has(first) {
+    expect Table.parse(text).routes.size == 2
+  } else {
+    expect problems_of(text) is [:malformed(Malformed { line: 2, .. })]
+  }
+}
+
 test "a route that's built in code may have any name" {
   route = Route { ..doubling(byte_of(engine, 0), byte_of(dash, 0)), signal: each("//other", "") }
   expect Table.new([route]).routes == [route]
