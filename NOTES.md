@@ -21,6 +21,7 @@ The ticket for `limit` doesn't mention `na`, and the two clash when a limit is t
 13. The passing of time changes no bit outside the fields that go stale.
 14. A rescaled value never lands outside its row's limits. A code isn't a rescaled value, so it's sent whatever the limits are.
 15. Limits change no result that's already within them.
+16. No row is routed from a line whose first word begins with an ASCII punctuation mark other than `_`.
 
 ## Other rules
 - Decided by the owner: two rows that read overlapping source fields refuse the table, so one signal can't be sent to two places.
@@ -37,6 +38,7 @@ The ticket for `limit` doesn't mention `na`, and the two clash when a limit is t
 - The table's order, for routes built in code, is that of their list and not of their `line`s.
 - A table with no rows is accepted. Signals' names are only labels, and may repeat.
 - A refusal lists the unreadable lines, each with its first mistake, then the fields outside their frames, then the overlaps, then the options that break their rules. Every overlapping field is named, but not every pair.
+- A line's first word is taken for its name, even if the rest isn't a row. So `// a note` is refused for its name, and is told that only `#` starts a comment.
 - Every word after the offset is taken for an option. One that's unknown or repeated, or whose number can't be read or held, makes its line unreadable. If they can all be read, each that breaks a rule is listed once, and the row is still checked for overlaps and against its frame's size.
 - An option's hex number has no sign, and its `0x` is in lower case.
 - A `Route` that's in no table hasn't been checked. Its `translate` ignores a `valid` that has no `na`, and keeps real readings off a code that isn't at an end by going one lower. It applies LOW, then HIGH, then the target's range and then the code, so the later one wins if they disagree.

@@ -44,11 +44,12 @@ demo/main.stet is a small test bench, which reports a table's problems or else r
 A `body` frame has 8 bytes, and a `drive` frame has 32. Each bus numbers its frames from 0 to 0xffff. On both, bit 0 is the lowest bit of the first byte, bit 8 is the lowest of the second, and a field starts with its lowest bit.
 
 ## The table
-Each line is a row, with spaces or tabs between its words. A `#` starts a comment.
+Each line is a row, with spaces or tabs between its words. Only `#` starts a comment.
 
     # signal  source       bit  type      target     bit  type  scale  offset  options
     coolant   drive:0x101  16   u12   ->  body:0x20  8    i8    1/10   -40     na=-128 valid=0..0xfa0 timeout=500
 
+- A signal's name begins with a letter, a digit, `_` or any character that isn't ASCII. Otherwise its line can't be read, so a row that's commented out with `//`, `;` or `--` refuses the table. The rest of a name is free, and so are the names of routes built in code.
 - A frame's number is in decimal, or in hex after `0x`.
 - A type is `u1` to `u64`, or `i1` to `i64` in two's complement.
 - The target gets source × scale + offset. A scale is `n` or `n/d`, in signed 64-bit integers. `d` can't be 0, and if it's negative, neither number can be -2^63.
@@ -86,6 +87,7 @@ Loading a table:
 - A table from `load` or `Table.parse` has one route for each row of the text, in order, with that row's line number, name, fields, scale, offset and options. No row is lost, misread or made up.
 - A table is accepted exactly when every line can be read, no field overlaps another or points outside its frame, and every option keeps its rule. `Table.new` checks routes in the same way, and there's no other way to make a `Table`.
 - No table is accepted if a comment holds U+000B, U+000C, U+0085, U+2028 or U+2029, so no row can hide behind one.
+- No table is accepted if a line's first word, outside a comment, begins with an ASCII punctuation mark other than `_`.
 - A refusal's `problems` name each line that can't be read, and each field or option at fault in the other rows. They blame nothing else, and each pair that they list does overlap.
 - The message for an unreadable line (a `Malformed`) has nothing but printable ASCII and tabs.
 

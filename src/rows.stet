@@ -29,6 +29,7 @@ pub table Expected | description: Str {
   offset           | "an offset such as -40 or -160/9, of 64-bit integers and with 1 to 2^63 - 1 after the /"
   comment          | "plain text in a comment, where a line break could hide a row"
   option           | "na=CODE, valid=LOW..HIGH, timeout=MS or limit=LOW..HIGH, each at most once, with 64-bit integers and MS below 2^63"
+  signal           | "a signal's name, which begins with a letter, a digit or _ (only # starts a comment)"
 }
 
 pub data Malformed { line: Size, expected: Expected, found: Text }
@@ -173,6 +174,10 @@ fn parse_row(row: Str, line: Size) -> Route fails Malformed {
   claim if fails mistake { mistake.line == line }
 
   words = row.words().list()
+  if words.first() is some(name) and not begins_as_name(name) {
+    fail Malformed { line, expected: :signal, found: name }
+  }
+
   if words.size < 10 or words[4] != "->" { fail Malformed { line, expected: :row, found: row } }
   source = parse_place(words[1], words[2], words[3], line)
   target = parse_place(words[5], words[6], words[7], line)
@@ -182,6 +187,12 @@ fn parse_row(row: Str, line: Size) -> Route fails Malformed {
     else fail Malformed { line, expected: :offset, found: words[9] }
   scale = Scale { numerator, denominator, offset, offset_denominator }
   Route { line, signal: words[0], source, target, scale, options: parse_options(words[10..], line) }
+}
+
+// If a name could begin with // or ;, a row that was commented out that way would still be routed.
+fn begins_as_name(word: Str) -> Bool {
+  first = word.get(0) else return false
+  first.is_letter() or first.is_digit() or first == '_' or first >= 0x80
 }
 
 fn parse_place(frame_word: Str, bit_word: Str, format_word: Str, line: Size) -> Place
