@@ -14,12 +14,15 @@ Add it with `stet add DIR bench/gateway`, and write `may use files.read` below i
       }
 
       var bridge = Gateway.new(routing)
+      // This has to come from another sender. Drop any frame that the gateway itself sent.
       incoming = Frame.new(FrameId.body(0x31), [120, 0, 0, 0, 0, 0, 0, 0])
       now_ms = 20  // Give the time before every frame, and also while the buses are silent.
       for outgoing in bridge.advance_to(now_ms) { Console.print("{outgoing}") }
       for outgoing in bridge.route(incoming) { Console.print("{outgoing}") }
       0
     }
+
+**Drop the frames that the gateway itself sent, before you call `route`.** They come back on a bus that echoes, or when a whole capture is replayed, and a gateway can't tell who sent a frame. If such a frame is also a source, its bits are taken for real readings. A sender that has never spoken then seems to send zeros, one that has fallen silent may never go stale, and their rows say `good`. Two frames that are each other's targets echo without end.
 
 Print a refusal as this does, or go through its `problems`. If it's logged, or left to fail `main`, Stet puts it on one line and cuts it at 1,000 bytes, which is about ten problems.
 

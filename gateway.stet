@@ -158,6 +158,7 @@ pub fn Gateway.remember(edit self, frame: Frame) {
 // Returns the frames to send for an incoming one: each target that its signals go to, once, in the
 // order in which the table first names them. There are none if no row reads this frame.
 // If the incoming frame is itself a target, the fields that rows have filled keep their contents.
+// The host has to drop the frames that this gateway sent, or they're taken for real readings.
 pub fn Gateway.route(edit self, incoming: Frame) -> List<Frame> {
   claim identical(@table, old @table) and @time == old @time
   claim result.map(target => target.id) == @table.targets_of(incoming.id)

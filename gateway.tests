@@ -335,6 +335,14 @@ test "remembering a frame that's a source too keeps its readings, and isn't an a
   expect bridge.statuses() == [:waiting, :good]
 }
 
+test "a gateway that's given its own frame takes it for a reading, as README.md warns" {
+  var bridge = Gateway.new(Table.parse(two_way_signals))
+  sent = bridge.route(body(2, [0x78]))
+  expect sent == [drive(1, [0x00, 0x78])]
+  expect bridge.route(sent[0]) == [body(9, [0x00])]
+  expect bridge.statuses() == [:good, :good]
+}
+
 test "the widest and the narrowest limits" {
   expect_sent("s drive:1 0 u64 -> body:9 0 u64 1 0 limit=1..0xfffffffffffffffe", 0, [
     (0, 1, :saturated),
