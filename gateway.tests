@@ -434,6 +434,29 @@ test "a file with a row that's commented out in another style is refused" {
   }
 }
 
+// Loads a file with these bytes, through a handle for its folder or for the file itself.
+fn load_either_way(bytes: [u8]) -> Table {
+  io.make_folders("tables")
+  io.save("tables/routes.txt", bytes)
+  if each(true, false) { return load(grants.readable("tables"), "routes.txt") }
+  load(grants.readable("tables/routes.txt"))
+}
+
+test "a file of no bytes is refused as empty" {
+  _ = load_either_way([]) catch Refused(refused) {
+    expect "{refused}".lines() == ["the routing table is refused:", "  the file is empty"]
+    return
+  }
+
+  panic("the table was accepted")
+}
+
+test "a table may have no rows, if its file has any bytes or it has no file" {
+  expect load_either_way(each("# nothing yet", "\n", "\r\n", "\r", " ", "\u{feff}")).routes
+    .is_empty()
+  expect Table.parse("").routes.is_empty() and Table.new([]).routes.is_empty()
+}
+
 test "a missing file and a bad table are different failures" {
   folder = fake_folder()
   expect load(folder.readable, "routes.txt") fails io.Error { reason: :missing, .. }
