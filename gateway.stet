@@ -70,6 +70,11 @@ pub fn load(handle: grants.Readable, name: Str = ".") -> Table fails io.Error | 
   claim before grants.Readable.read(_, file, limit) { file == name and limit == system.no_limit }
   claim (fails io.Error) == (grants.Readable.read failed _)
 
+  // A file of no bytes never gives a table.
+  claim every grants.Readable.read(_, _, _) returned bytes {
+    if bytes.is_empty() { fails Refused }
+  }
+
   // The table has every row of those bytes, and a well-formed one with no fault is never refused.
   claim if succeeds {
     any grants.Readable.read(_, _, _) returned bytes {
