@@ -10,7 +10,7 @@ The ticket for `limit` doesn't mention `na`, and the two clash when a limit is t
 2. A value that's too large or too small for its field, or for its row's limits, stops at the nearer end, or one short of it if that's the row's code. It never wraps.
 3. A value that fits a field is read back as it was packed.
 4. Routing never changes a bit of a target frame outside the routed fields.
-5. No frame is routed with a table whose fields overlap or point outside a frame, or whose options break their rules, and a well-formed table with no such fault is never refused.
+5. No frame is routed with a table whose fields overlap or point outside a frame, or whose options break their rules, and a well-formed table with no such fault is never refused, unless it's a file of no bytes.
 6. Every signal of an incoming frame reaches the field that its row names, as the row's code if it's invalid.
 7. The routing table's file is never changed.
 8. A table is made from the whole of its file. No row is lost, misread or made up.
@@ -22,6 +22,7 @@ The ticket for `limit` doesn't mention `na`, and the two clash when a limit is t
 14. A rescaled value never lands outside its row's limits. A code isn't a rescaled value, so it's sent whatever the limits are.
 15. Limits change no result that's already within them.
 16. No row is routed from a line whose first word begins with an ASCII punctuation mark other than `_`.
+17. A file of no bytes never gives a table.
 
 ## Other rules
 - Decided by the owner: two rows that read overlapping source fields refuse the table, so one signal can't be sent to two places.
@@ -36,7 +37,8 @@ The ticket for `limit` doesn't mention `na`, and the two clash when a limit is t
 - A negative time is earlier than any gateway's, so it changes nothing.
 - A status is about the value that was last routed, whatever `remember` has since put in its source.
 - The table's order, for routes built in code, is that of their list and not of their `line`s.
-- A table with no rows is accepted. Signals' names are only labels, and may repeat.
+- A file that holds only a byte-order mark isn't empty, and loads with no rows.
+- Signals' names are only labels, and may repeat.
 - A refusal lists the unreadable lines, each with its first mistake, then the fields outside their frames, then the overlaps, then the options that break their rules. Every overlapping field is named, but not every pair.
 - A line's first word is taken for its name, even if the rest isn't a row. So `// a note` is refused for its name, and is told that only `#` starts a comment.
 - Every word after the offset is taken for an option. One that's unknown or repeated, or whose number can't be read or held, makes its line unreadable. If they can all be read, each that breaks a rule is listed once, and the row is still checked for overlaps and against its frame's size.

@@ -28,7 +28,7 @@ Print a refusal as this does, or go through its `problems`. If it's logged, or l
 
 | Call | What it does |
 |-|-|
-| `load(handle)`, `load(folder, name)` | Reads a table through a read-only handle. It fails with `io.Error`, or with `Refused`, whose `problems` give the lines at fault. |
+| `load(handle)`, `load(folder, name)` | Reads a table through a read-only handle. It fails with `io.Error`, or with `Refused`, whose `problems` give the lines at fault, or say that the file is empty. |
 | `Table.parse(text)`, `Table.new(routes)` | Make a table from text or from `Route`s, with the same checks. |
 | `Frame.new(id, payload)` | Makes a frame, or fails with `WrongSize`. `payload()` gives its bytes back. |
 | `bridge.route(frame)` | Returns each target frame that this frame's signals go to. If the frame is itself a target, the fields that rows have already filled, and those with a code, keep their contents, and its other bits are stored as they arrive. |
@@ -61,6 +61,8 @@ Each line is a row, with spaces or tabs between its words. Only `#` starts a com
 
 The whole table is refused if a line can't be read, a field points outside its frame, an option breaks its rule, or any two fields of one frame overlap, whether they're sources or targets.
 
+A file of no bytes is refused as empty, since a failed or unfinished save leaves one. Any other table may have no rows. **A file that's caught partly written can still load,** without some of its rows or options. So replace a table's file by writing a new one beside it and renaming that, and never by rewriting it in place.
+
 ## Options
 A row's options follow its offset, in any order, each at most once. Their numbers are decimal with an optional sign, or hex after `0x`. Hex is a value and not a bit pattern, so an i8's lowest is `-128` and not `0x80`.
 
@@ -88,10 +90,11 @@ These hold for every table, frame, value and time.
 Loading a table:
 - `load` asks once for the whole of the named file, with no size limit of its own. It fails with `io.Error` exactly when that read fails.
 - A table from `load` or `Table.parse` has one route for each row of the text, in order, with that row's line number, name, fields, scale, offset and options. No row is lost, misread or made up.
-- A table is accepted exactly when every line can be read, no field overlaps another or points outside its frame, and every option keeps its rule. `Table.new` checks routes in the same way, and there's no other way to make a `Table`.
+- A file of no bytes never gives a table. It's refused as empty, and nothing else is.
+- Any other table is accepted exactly when every line can be read, no field overlaps another or points outside its frame, and every option keeps its rule. `Table.new` checks routes in the same way, and there's no other way to make a `Table`.
 - No table is accepted if a comment holds U+000B, U+000C, U+0085, U+2028 or U+2029, so no row can hide behind one.
 - No table is accepted if a line's first word, outside a comment, begins with an ASCII punctuation mark other than `_`.
-- A refusal's `problems` name each line that can't be read, and each field or option at fault in the other rows. They blame nothing else, and each pair that they list does overlap.
+- Unless the file is empty, a refusal's `problems` name each line that can't be read, and each field or option at fault in the other rows. They blame nothing else, and each pair that they list does overlap.
 - The message for an unreadable line (a `Malformed`) has nothing but printable ASCII and tabs.
 
 Rescaling a value, with or without a gateway:

@@ -84,7 +84,9 @@ pub fn load(handle: grants.Readable, name: Str = ".") -> Table fails io.Error | 
 
   claim every grants.Readable.read(_, _, _) returned bytes {
     every wanted: List<Route> {
-      if spells_table(bytes.utf8_lossy(), wanted) and problems.is_sound(wanted) {
+      if not bytes.is_empty()
+          and spells_table(bytes.utf8_lossy(), wanted)
+          and problems.is_sound(wanted) {
         succeeds and result.routes == wanted
       }
     }
@@ -92,11 +94,21 @@ pub fn load(handle: grants.Readable, name: Str = ".") -> Table fails io.Error | 
 
   // A refusal is about those bytes too.
   claim if fails Refused(refused) {
-    any grants.Readable.read(_, _, _) returned bytes { refused.is_right_for(bytes.utf8_lossy()) }
+    any grants.Readable.read(_, _, _) returned bytes {
+      if bytes.is_empty() {
+        refused.problems == [:empty_file]
+      } else {
+        refused.is_right_for(bytes.utf8_lossy())
+      }
+    }
   }
 
+  // A failed or unfinished save leaves an empty file, whose gateway would silently route nothing.
+  saved = handle.read(name)
+  if saved.is_empty() { fail Refused { problems: [:empty_file] } }
+
   // Only comments and signals' names can be other than ASCII, so an old encoding changes no route.
-  Table.parse(handle.read(name).utf8_lossy())
+  Table.parse(saved.utf8_lossy())
 }
 
 // Routes frames by a table. Several source frames may fill one target, so it remembers the latest

@@ -27,6 +27,7 @@ pub type Problem =
   | outside(RowField)
   | overlap(RowField, RowField)
   | option(BadOption)
+  | empty_file  // It has no bytes at all.
 
 Problem is Shown {
   fn text(self) -> Text {
@@ -37,6 +38,7 @@ Problem is Shown {
       }
       :overlap(field, other) => "{field} overlaps {other}"
       :option(bad) => "line {bad.line}'s option {bad.option.name} {bad.option.rule}"
+      :empty_file => "the file is empty"
     }
   }
 }
@@ -103,6 +105,7 @@ pub spec fn names_faults(problems: [Problem], routes: [Route]) -> Bool {
   names_outside(problems, fields_of(routes))
     and names_overlaps(problems, fields_of(routes))
     and names_bad_options(problems, routes)
+    and not problems.has(:empty_file)
 }
 
 pub spec fn names_bad_options(problems: [Problem], routes: [Route]) -> Bool {

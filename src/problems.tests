@@ -125,6 +125,7 @@ test "the report names exactly the fields that are at fault" (rows: [(Spot, Spot
     match problem {
       :malformed(_) => panic("these rows were never text")
       :option(_) => panic("these rows have no options")
+      :empty_file => panic("these rows have no file")
       :outside(field) => expect outside.add(field)
       :overlap(field, other) => {
         expect field != other and bits_of(field.place).has_any(bits_of(other.place))

@@ -104,6 +104,7 @@ test "a long refusal leaves nothing out" {
     :outside(field) => "outside {field.line}"
     :overlap(field, _) => "overlap {field.line}"
     :option(bad) => "option {bad.line}"
+    :empty_file => "empty file"
   })
 
   expect listed
