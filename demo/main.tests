@@ -1,10 +1,9 @@
 import system { FakeDisk, FakeEnv, FakeLog, FakeStdout }
 
 // Returns the exit code and the lines that were printed.
-fn run_with_table(text: Str) -> (Int, List<Text>) {
-  var disk = FakeDisk.new(), stdout = FakeStdout.new()
-  disk.files["routes.txt"] = copy text.bytes
-  env = FakeEnv { arguments: ["routes.txt"] }
+fn run(name: Str, take disk: FakeDisk) -> (Int, List<Text>) {
+  var stdout = FakeStdout.new()
+  env = FakeEnv { arguments: ["{name}"] }
   code = with Fs, Disk, FileInfo, FileControl = edit disk,
       Console, Stdout = edit stdout,
       Env = env,
@@ -13,6 +12,16 @@ fn run_with_table(text: Str) -> (Int, List<Text>) {
   }
 
   (code, stdout.out.utf8_lossy().lines().map(line => "{line}"))
+}
+
+fn disk_with(name: Str, text: Str) -> FakeDisk {
+  var disk = FakeDisk.new()
+  disk.files[name] = copy text.bytes
+  disk
+}
+
+fn run_with_table(text: Str) -> (Int, List<Text>) {
+  run("routes.txt", disk_with("routes.txt", text))
 }
 
 const sample: [u8] = embed "routes.txt"
@@ -56,4 +65,13 @@ test "a bad table is reported, and nothing is routed" {
     "the routing table is refused:",
     "  line 1's target (body:0x20, bits 60 to 67) is outside its frame of 64 bits",
   ]
+}
+
+test "a missing table is named" {
+  expect run("nosuch.txt", FakeDisk.new()) == (1, ["nosuch.txt: no such file or folder"])
+}
+
+test "an empty table is named" {
+  expect run("blank.txt", disk_with("blank.txt", ""))
+    == (1, ["blank.txt: the routing table is refused:", "  the file is empty"])
 }
