@@ -75,3 +75,37 @@ test "an empty table is named" {
   expect run("blank.txt", disk_with("blank.txt", ""))
     == (1, ["blank.txt: the routing table is refused:", "  the file is empty"])
 }
+
+type Trouble = missing | folder | denied | empty | unreadable_row | overlap
+
+test "whatever stops a table from loading, its name comes first, and then the reason" {
+  name = each("a.txt", "bench/my routes", "Öl.txt")
+  var disk = FakeDisk.new()
+  reason = match each(Trouble.all) {
+    :missing => "no such file or folder"
+    :folder => {
+      disk.folders[name] = true
+      "it's a folder"
+    }
+    :denied => {
+      disk = disk_with(name, sample.utf8_lossy())
+      disk.denied.push(name)
+      "permission denied"
+    }
+    :empty => {
+      disk = disk_with(name, "")
+      "the file is empty"
+    }
+    :unreadable_row => {
+      disk = disk_with(name, "//a drive:1 0 u8 -> body:1 0 u8 1 0")
+      "only # starts a comment"
+    }
+    :overlap => {
+      disk = disk_with(name, "a drive:1 0 u8 -> drive:1 7 u8 1 0")
+      "overlaps"
+    }
+  }
+
+  (code, lines) = run(name, disk)
+  expect code == 1 and lines[0].starts_with("{name}: ") and lines.join("\n").contains(reason)
+}
