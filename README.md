@@ -9,7 +9,8 @@ Add it with `stet add DIR bench/gateway`, and write `may use files.read` below i
 
     fn main() -> u8 {
       routing = gateway.load(grants.readable("routes.txt")) catch problem {
-        Console.print("{problem}")
+        reason = "{problem}".trim_prefix(`".": `)  // A handle calls its own file ".".
+        Console.print("routes.txt: {reason}")
         return 1
       }
 
@@ -24,7 +25,7 @@ Add it with `stet add DIR bench/gateway`, and write `may use files.read` below i
 
 **Drop the frames that the gateway itself sent, before you call `route`.** They come back on a bus that echoes, or when a whole capture is replayed, and a gateway can't tell who sent a frame. If such a frame is also a source, its bits are taken for real readings. A sender that has never spoken then seems to send zeros, one that has fallen silent may never go stale, and their rows say `good`. Two frames that are each other's targets echo without end.
 
-Print a refusal as this does, or go through its `problems`. If it's logged, or left to fail `main`, Stet puts it on one line and cuts it at 1,000 bytes, which is about ten problems.
+Print a refusal as this does, or go through its `problems`. Name the table yourself, since a handle doesn't tell the package which file it's for. If a refusal is logged, or left to fail `main`, Stet puts it on one line and cuts it at 1,000 bytes, which is about ten problems.
 
 | Call | What it does |
 |-|-|
@@ -133,5 +134,6 @@ The compiler also checks that `load` changes no file. The `must be proved` line 
 - That the handle's `read` returns the whole file, or fails if the disk does or the file is over the handle's size limit.
 - The order of a refusal's problems, that none is listed twice, and which word or character of an unreadable line it quotes.
 - That `FrameId.body` and `FrameId.drive` make the id that they're given, and the rest of how frames and refusals print.
+- The demo, and the example in "Using it", which test/readme_example.sh builds and runs.
 - Size. test/largest.stet loads a file of 262,144 rows and routes every frame of both buses through it, with and without limits, and has it refused for one overlap in its last row. By hand, a table of 4 million rows loaded in about 2.5 seconds and 2.2 GB, and a table like the demo's, without its options, routed 16 to 20 million frames a second.
 - That giving the time is cheap when nothing goes stale. test/timeouts.stet gives it before each of a million frames, with 10,000 timeouts running and then with 262,144, in about 2 seconds in all.

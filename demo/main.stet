@@ -11,7 +11,8 @@ Options is cli.Cli { table as "TABLE" }
 fn main() -> u8 {
   options = cli.read<Options>("demo") catch e { return cli.report(e) }
   routing = gateway.load(grants.readable(options.table.path())) catch problem {
-    Console.print("{problem}")
+    reason = "{problem}".trim_prefix(`".": `)  // A handle calls its own file ".".
+    Console.print("{options.table.path()}: {reason}")
     return 1
   }
 

@@ -62,7 +62,7 @@ test "a bad table is reported, and nothing is routed" {
   (code, lines) = run_with_table("a drive:0x101 0 u8 -> body:0x20 60 u8 1 0")
   expect code == 1
   expect lines == [
-    "the routing table is refused:",
+    "routes.txt: the routing table is refused:",
     "  line 1's target (body:0x20, bits 60 to 67) is outside its frame of 64 bits",
   ]
 }
@@ -90,7 +90,7 @@ test "whatever stops a table from loading, its name comes first, and then the re
     :denied => {
       disk = disk_with(name, sample.utf8_lossy())
       disk.denied.push(name)
-      "permission denied"
+      "access is denied"
     }
     :empty => {
       disk = disk_with(name, "")
