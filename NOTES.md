@@ -1,9 +1,7 @@
 # Notes
 
 ## Open questions
-The ticket for `limit` doesn't mention `na`, and the two clash when a limit is the row's code. Rule 12 is kept in both cases.
-- Should `na=255 limit=0..255` be allowed? It is, and a reading above HIGH gets 254 and not HIGH, since 255 would look missing.
-- Should `na=255 limit=255..255` be allowed? It's refused as a bad `limit`, though both ends fit the type, since every reading would break rule 12 or rule 14. The other choice is to load it and send 254, outside its limits.
+None.
 
 ## Rules that must always hold
 1. A rescaled value is the exact result, fractional offset included, rounded once, half to even.
@@ -29,6 +27,11 @@ The ticket for `limit` doesn't mention `na`, and the two clash when a limit is t
 - Decided by the owner: a table has no end marker. Getting the file there whole is the host's job.
 - Decided by the owner: a target isn't held back for sources that haven't arrived, since one silent sender would then block the others' signals.
 - Decided by the owner: a host that builds routes or reads their fields must still compile after a change. One that lists every field or case of a type may need an edit.
+- Decided by the owner: `na=255 limit=0..255` loads and stops at 254, and `na=255 limit=255..255` is refused.
+- Decided by the owner: a row with limits needs no code, and its field needn't start within them.
+- Decided by the owner: comments may hold any character but the five in rule 11.
+- Decided by the owner: a gateway's time never goes back.
+- Decided by the owner: a source frame that's also a target keeps its source bits, even when they're stale.
 - A row may route between two frames of one bus, or between two fields of one frame.
 - A frame that the gateway packs is never routed onward. Nothing is lost by that, since no target field can also be a source.
 - A target is returned every time that one of its sources arrives, even if it hasn't changed. Its fields from sources that haven't arrived yet hold their codes. Those with no code keep what the target last arrived with or was given by `remember`, or else are zeros.
