@@ -1,12 +1,11 @@
 import grants { fake_folder }
 import system { FakeDisk }
+import ./tests/helpers {
+  body, coded_signals, cruise_signals, drive, frame_of, limited_signals, two_signals,
+  two_way_signals,
+}
 
 with Fs, Disk, FileInfo, FileControl = FakeDisk.new()
-
-const engine = FrameId.drive(0x101)
-const brakes = FrameId.drive(0x102)
-const dash = FrameId.body(0x20)
-const lamps = FrameId.body(0x21)
 
 // Copies a byte from one frame to another.
 fn byte_route(source: FrameId, source_byte: Size, target: FrameId, target_byte: Size) -> Route {
@@ -25,103 +24,81 @@ fn byte_route(source: FrameId, source_byte: Size, target: FrameId, target_byte: 
   }
 }
 
-fn filled(id: FrameId, byte: u8) -> Frame { Frame.new(id, List.filled(id.bus.payload_size, byte)) }
-
 fn shown(frames: [Frame]) -> List<Text> { frames.map(frame => "{frame}") }
 
 test "each target is sent once, in the table's order" {
   var bridge = Gateway.new(Table.new([
-    byte_route(engine, 0, lamps, 0),
-    byte_route(engine, 1, dash, 0),
-    byte_route(engine, 2, lamps, 7),
+    byte_route(FrameId.drive(0x101), 0, FrameId.body(0x21), 0),
+    byte_route(FrameId.drive(0x101), 1, FrameId.body(0x20), 0),
+    byte_route(FrameId.drive(0x101), 2, FrameId.body(0x21), 7),
   ]))
 
-  expect shown(bridge.route(filled(engine, 0x11)))
+  expect shown(bridge.route(drive(0x101, [0x11; 32])))
     == ["body:0x21 1100000000000011", "body:0x20 1100000000000000"]
-  expect bridge.route(filled(brakes, 0x22)).is_empty()
+  expect bridge.route(drive(0x102, [0x22; 32])).is_empty()
 }
 
 test "a target keeps what other sources put in it" {
-  var bridge =
-    Gateway.new(Table.new([byte_route(engine, 0, dash, 0), byte_route(brakes, 0, dash, 1)]))
-  bridge.remember(filled(dash, 0xff))
-  expect shown(bridge.route(filled(engine, 0x11))) == ["body:0x20 11ffffffffffffff"]
-  expect shown(bridge.route(filled(brakes, 0x22))) == ["body:0x20 1122ffffffffffff"]
+  var bridge = Gateway.new(Table.new([
+    byte_route(FrameId.drive(0x101), 0, FrameId.body(0x20), 0),
+    byte_route(FrameId.drive(0x102), 0, FrameId.body(0x20), 1),
+  ]))
+  bridge.remember(body(0x20, [0xff; 8]))
+  expect shown(bridge.route(drive(0x101, [0x11; 32]))) == ["body:0x20 11ffffffffffffff"]
+  expect shown(bridge.route(drive(0x102, [0x22; 32]))) == ["body:0x20 1122ffffffffffff"]
 }
 
 test "a frame that's both a source and a target keeps what its sender put in it" {
-  var bridge =
-    Gateway.new(Table.new([byte_route(engine, 0, dash, 0), byte_route(dash, 1, brakes, 0)]))
-  _ = bridge.route(filled(dash, 0x77))
-  expect shown(bridge.route(filled(engine, 0x11))) == ["body:0x20 1177777777777777"]
-}
-
-const two_signals = """
-  coolant  drive:1  0  u8  ->  body:9  0  u8  1  0
-  speed    drive:2  0  u8  ->  body:9  8  u8  1  0
-  """
-
-const coolant = FrameId.drive(1)
-const speed = FrameId.drive(2)
-const gauges = FrameId.body(9)
-
-// A frame that starts with these bytes, and then has zeros.
-fn padded(id: FrameId, start: [u8]) -> Frame {
-  Frame.new(id, concat([start, List.filled(id.bus.payload_size - start.size, u8(0))]))
+  var bridge = Gateway.new(Table.new([
+    byte_route(FrameId.drive(0x101), 0, FrameId.body(0x20), 0),
+    byte_route(FrameId.body(0x20), 1, FrameId.drive(0x102), 0),
+  ]))
+  _ = bridge.route(body(0x20, [0x77; 8]))
+  expect shown(bridge.route(drive(0x101, [0x11; 32]))) == ["body:0x20 1177777777777777"]
 }
 
 test "a routed signal stays when its target frame arrives or is remembered" {
   var bridge = Gateway.new(Table.parse(two_signals))
-  _ = bridge.route(padded(coolant, [0x5a]))
-  expect bridge.route(padded(gauges, [0x00, 0x00, 0x77])).is_empty()
-  expect bridge.latest(gauges) == padded(gauges, [0x5a, 0x00, 0x77])
-  expect bridge.route(padded(speed, [0x32])) == [padded(gauges, [0x5a, 0x32, 0x77])]
+  _ = bridge.route(drive(1, [0x5a]))
+  expect bridge.route(body(9, [0x00, 0x00, 0x77])).is_empty()
+  expect bridge.latest(FrameId.body(9)) == body(9, [0x5a, 0x00, 0x77])
+  expect bridge.route(drive(2, [0x32])) == [body(9, [0x5a, 0x32, 0x77])]
 
-  bridge.remember(padded(gauges, [0x11, 0x22, 0x33]))
-  expect bridge.latest(gauges) == padded(gauges, [0x5a, 0x32, 0x33])
-  _ = bridge.route(padded(gauges, [0xaa, 0xbb, 0xcc]))
-  expect bridge.latest(gauges) == padded(gauges, [0x5a, 0x32, 0xcc])
+  bridge.remember(body(9, [0x11, 0x22, 0x33]))
+  expect bridge.latest(FrameId.body(9)) == body(9, [0x5a, 0x32, 0x33])
+  _ = bridge.route(body(9, [0xaa, 0xbb, 0xcc]))
+  expect bridge.latest(FrameId.body(9)) == body(9, [0x5a, 0x32, 0xcc])
 }
 
 test "a field takes the arriving bits until its source is routed, and not just remembered" {
   var bridge = Gateway.new(Table.parse(two_signals))
-  bridge.remember(padded(coolant, [0x5a]))
-  _ = bridge.route(padded(gauges, [0xff, 0xff, 0x77]))
-  expect bridge.route(padded(speed, [0x00])) == [padded(gauges, [0xff, 0x00, 0x77])]
-  _ = bridge.route(padded(gauges, [0xee, 0xee, 0x78]))
-  expect bridge.latest(gauges) == padded(gauges, [0xee, 0x00, 0x78])
+  bridge.remember(drive(1, [0x5a]))
+  _ = bridge.route(body(9, [0xff, 0xff, 0x77]))
+  expect bridge.route(drive(2, [0x00])) == [body(9, [0xff, 0x00, 0x77])]
+  _ = bridge.route(body(9, [0xee, 0xee, 0x78]))
+  expect bridge.latest(FrameId.body(9)) == body(9, [0xee, 0x00, 0x78])
 }
 
 test "a frame that's its own target keeps other sources' signals, and gets its own" {
   var bridge = Gateway.new(Table.parse("{two_signals}\necho body:9 16 u4 -> body:9 20 u4 1 0"))
-  _ = bridge.route(padded(coolant, [0x5a]))
-  expect bridge.route(padded(gauges, [0x00, 0x44, 0xf7])) == [padded(gauges, [0x5a, 0x44, 0x77])]
+  _ = bridge.route(drive(1, [0x5a]))
+  expect bridge.route(body(9, [0x00, 0x44, 0xf7])) == [body(9, [0x5a, 0x44, 0x77])]
 }
 
 test "a row with no options has a status too, which `remember` doesn't change" {
   var bridge = Gateway.new(Table.parse(two_signals.replace("8  u8", "8  u4")))
-  bridge.remember(padded(speed, [1]))
+  bridge.remember(drive(2, [1]))
   expect bridge.statuses() == [:waiting, :waiting]
-  _ = bridge.route(padded(speed, [16]))
-  bridge.remember(padded(each(speed, gauges), [1, 1]))
+  _ = bridge.route(drive(2, [16]))
+  bridge.remember(each(drive(2, [1, 1]), body(9, [1, 1])))
   expect bridge.statuses() == [:waiting, :saturated]
-  _ = bridge.route(padded(speed, [15]))
+  _ = bridge.route(drive(2, [15]))
   expect bridge.statuses() == [:waiting, :good]
 }
 
-const coded_signals = """
-  speed    drive:1  0   u16  ->  body:9  0   u8  1/100  0    na=255 valid=0..0xfaff timeout=100
-  fuel     drive:1  16  u8   ->  body:7  0   u8  1      0    na=0 timeout=100
-  coolant  drive:2  0   u8   ->  body:9  8   i8  1      -40  timeout=500 na=-128
-  gear     drive:2  8   u4   ->  body:9  16  u2  1      0
-  """
-
-fn drive(number: u16, start: [u8]) -> Frame { padded(FrameId.drive(number), start) }
-fn body(number: u16, start: [u8]) -> Frame { padded(FrameId.body(number), start) }
-
 test "a field holds its code until its signal arrives" {
   var bridge = Gateway.new(Table.parse(coded_signals))
-  expect bridge.latest(gauges) == body(9, [0xff, 0x80, 0x00])
+  expect bridge.latest(FrameId.body(9)) == body(9, [0xff, 0x80, 0x00])
   expect bridge.statuses() == [:waiting, :waiting, :waiting, :waiting]
   expect bridge.route(drive(2, [0x82, 0x09])) == [body(9, [0xff, 0x5a, 0x03])]
   expect bridge.advance_to(400).is_empty()
@@ -131,10 +108,10 @@ test "a field holds its code until its signal arrives" {
 test "neither its own frame's arrival nor `remember` changes a field with a code" {
   var bridge = Gateway.new(Table.parse(coded_signals))
   bridge.remember(body(9, [0x11, 0x22, 0x33, 0x44]))
-  expect bridge.latest(gauges) == body(9, [0xff, 0x80, 0x33, 0x44])
+  expect bridge.latest(FrameId.body(9)) == body(9, [0xff, 0x80, 0x33, 0x44])
   _ = bridge.route(drive(1, [0x92, 0x22, 0x28]))
   _ = bridge.route(body(9, [0xaa, 0xbb, 0xcc, 0xdd]))
-  expect bridge.latest(gauges) == body(9, [0x58, 0x80, 0xcc, 0xdd])
+  expect bridge.latest(FrameId.body(9)) == body(9, [0x58, 0x80, 0xcc, 0xdd])
 
   // Nor does remembering its source put off its timeout.
   expect bridge.advance_to(100).is_empty()
@@ -206,7 +183,7 @@ test "a reading saturates short of its code, and an invalid one becomes it" {
 fn sent_for(row: Str, values: [u64]) -> List<Value> {
   var bridge = Gateway.new(Table.parse(row))
   field = bridge.table.routes[0].target.field
-  values.map(value => bridge.route(padded(FrameId.drive(1), value.le_bytes()))[0].unpack(field))
+  values.map(value => bridge.route(drive(1, value.le_bytes()))[0].unpack(field))
 }
 
 test "°F becomes °C" {
@@ -221,16 +198,10 @@ test "na and valid are obeyed with or without a gateway" {
 
   routing = Table.parse(row)
   expect routing.routes[0].translate(value) == sent
-  var target = Frame.zeros(gauges)
+  var target = body(9, [])
   routing.translate(drive(1, [u8.wrap(value)]), edit target)
   expect target == body(9, [u8.wrap(sent)])
 }
-
-const limited_signals = """
-  cruise  body:1   0   u8   ->  drive:2  0  u16  100   0  limit=3000..18000
-  load    drive:1  0   u16  ->  body:2   0  u8   1/10  0  limit=0..100
-  trim    drive:1  16  i8   ->  body:2   8  i8   -1    0  limit=-20..0x14
-  """
 
 // Routes each value in turn from this row's source, and expects what's sent and the row's status.
 // Translating the value or its frame without a gateway has to give the same.
@@ -295,11 +266,6 @@ test "limits apply neither to a field that's waiting nor to what's remembered" {
   expect bridge.route(body(1, [0xff])) == [drive(2, [0x50, 0x46, 0x33])]
 }
 
-const cruise_signals = """
-  cruise  body:1  0  u8  ->  drive:2  0   u16  100  0  limit=3000..18000
-  other   body:3  0  u8  ->  drive:2  16  u8   1    0
-  """
-
 test "setting a frame's spare bits leaves its live readings alone" {
   var bridge = Gateway.new(Table.parse(cruise_signals))
   _ = bridge.route(body(1, [0x78]))
@@ -320,18 +286,12 @@ test "a field can be given any start value until its source is routed" {
   expect bridge.route(body(1, [0xff])) == [drive(2, [0x50, 0x46, 0x07])]
 }
 
-// drive:1 is both a source and a target.
-const two_way_signals = """
-  speed   drive:1  0  u8  ->  body:9   0  u8  1  0  na=255 timeout=100
-  cruise  body:2   0  u8  ->  drive:1  8  u8  1  0
-  """
-
 test "remembering a frame that's a source too keeps its readings, and isn't an arrival" {
   var bridge = Gateway.new(Table.parse(two_way_signals))
   _ = bridge.route(body(2, [0x78]))
   bridge.remember(drive(1, [0x58, 0x00, 0x11]))
   expect bridge.latest(FrameId.drive(1)) == drive(1, [0x58, 0x78, 0x11])
-  expect bridge.latest(gauges) == body(9, [0xff])
+  expect bridge.latest(FrameId.body(9)) == body(9, [0xff])
   expect bridge.statuses() == [:waiting, :good]
 }
 
@@ -360,7 +320,7 @@ test "a missing signal's code is sent whatever its limits are" {
   expect_sent(row, 0, [(250, 100, :saturated), (251, 255, :invalid), (0, 10, :saturated)])
 
   var bridge = Gateway.new(Table.parse(row))
-  expect bridge.latest(gauges) == body(9, [255])
+  expect bridge.latest(FrameId.body(9)) == body(9, [255])
   _ = bridge.route(drive(1, [200]))
   expect bridge.advance_to(6) == [body(9, [255])]
 }
@@ -405,7 +365,7 @@ test "a table is loaded through a read-only handle, whatever its comments' encod
     "C\n",
   ]))
   var bridge = Gateway.new(load(folder.readable, "routes.txt"))
-  expect shown(bridge.route(filled(engine, 39))) == ["body:0x20 00ff000000000000"]
+  expect shown(bridge.route(drive(0x101, [39; 32]))) == ["body:0x20 00ff000000000000"]
 }
 
 test "neither a form feed on its own line nor the byte 0x85 in a comment refuses a table" {
@@ -473,7 +433,7 @@ test "the last row of a long file is routed, down to its last digit" {
   folder = fake_folder()
   folder.save("routes.txt", long_table("last drive:0x101 8 u8 -> body:0x20 8 u8 1 16"))
   var bridge = Gateway.new(load(folder.readable, "routes.txt"))
-  expect shown(bridge.route(filled(engine, 0x11))) == ["body:0x20 1121000000000000"]
+  expect shown(bridge.route(drive(0x101, [0x11; 32]))) == ["body:0x20 1121000000000000"]
 }
 
 test "a fault in the last row of a long file refuses it" {
@@ -518,7 +478,9 @@ test "a failing disk gives the whole table or an I/O error, and the file stays a
 
 type Node = engine_node | brakes_node | dash_node | lamps_node
 
-fn Node.id(self) -> FrameId { [engine, brakes, dash, lamps][Int(self)] }
+fn Node.id(self) -> FrameId {
+  [FrameId.drive(0x101), FrameId.drive(0x102), FrameId.body(0x20), FrameId.body(0x21)][Int(self)]
+}
 
 data Spot { node: Node, start: u8, format: Format }
 
@@ -676,7 +638,7 @@ fn Model.new(routes: [Route]) -> Model {
   model
 }
 
-fn Model.latest(self, id: FrameId) -> Frame { padded(id, @payloads.get(id) else []) }
+fn Model.latest(self, id: FrameId) -> Frame { frame_of(id, @payloads.get(id) else []) }
 
 fn Model.write(edit self, place: Place, number: i128) {
   blank = List.filled(place.frame.bus.payload_size, u8(0))
