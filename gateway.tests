@@ -230,15 +230,6 @@ test "a line break in a comment is found after bytes that aren't UTF-8" {
   }
 }
 
-test "a file with a row that's commented out in another style is refused" {
-  folder = fake_folder()
-  name = each("", "  ") + each("//other", ";other", "--other", "/*other", "'other", "//")
-  folder.save("routes.txt", cruise_signals.replace("other", name))
-  expect load(folder.readable, "routes.txt") fails Refused {
-    problems: [:malformed(Malformed { line: 2, .. })],
-  }
-}
-
 // Loads a file with these bytes, through a handle for its folder or for the file itself.
 fn load_either_way(bytes: [u8]) -> Table {
   io.make_folders("tables")

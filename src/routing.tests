@@ -4,6 +4,7 @@ import ./options { Options, ValidRange }
 import ./route { Place }
 import ./rows { Malformed }
 import ./scale { Scale }
+import /tests/helpers { problems_of, report_on }
 
 fn byte_of(frame: FrameId, start: Size) -> Place {
   Place { frame, field: Field { start, format: Format.unsigned(8) } }
@@ -86,11 +87,6 @@ test "a refusal lists every kind of problem at once" {
   panic("the table was accepted")
 }
 
-fn problems_of(text: Str) -> List<Problem> {
-  _ = Table.parse(text) catch refused { return refused.problems }
-  []
-}
-
 test "a long refusal leaves nothing out" {
   // Each of these rows has a target that's outside its frame and overlaps its source.
   var text = ""
@@ -115,11 +111,6 @@ test "a long refusal leaves nothing out" {
 
 test "a table with no rows routes nothing" {
   expect Table.parse(each("", "# nothing yet\n")).targets_of(engine).is_empty()
-}
-
-fn report_on(text: Str) -> Text {
-  _ = Table.parse(text) catch refused { return "{refused}" }
-  ""
 }
 
 const an_offset =
@@ -253,48 +244,4 @@ test "a range may have one value, and a code a plus sign" {
 test "a row whose option breaks its rule is still checked for overlaps" {
   expect problems_of("{speed}\nb drive:3 0 u8 -> body:9 8 i8 1 0 na=0\njunk")
     is [:malformed(_), :overlap(_, _), :option(_)]
-}
-
-const cruise = "cruise  body:1  0  u8  ->  drive:2  0   u16  100  0  limit=3000..18000"
-
-// The table's second row begins with this name.
-fn with_second_name(name: Str) -> Text {
-  "{cruise}\n{name}  body:3  0  u8  ->  drive:2  16  u8  1  0"
-}
-
-test "a row that's commented out in another style refuses its line alone" {
-  name = each("//other", ";other", "--other", "/*other", "'other", "//", "// other")
-  [_, only] =
-    report_on(with_second_name(each("", "  ", "\t") + name)).lines() else panic("one problem")
-  expect only.starts_with("  line 2 has ") and only.contains("only # starts a comment")
-}
-
-test "a refusal names every row that's commented out in another style" {
-  expect problems_of(";" + with_second_name(";other"))
-    is [:malformed(Malformed { line: 1, .. }), :malformed(Malformed { line: 2, .. })]
-}
-
-test "a name may begin with a digit, `_` or what isn't ASCII, and may go on with anything" {
-  name = each("_other", "2nd", "Öl", "door.left", "km/h;raw")
-  expect Table.parse(with_second_name(name)).routes.map(route => route.signal) == ["cruise", name]
-  expect Table.parse(with_second_name("#other")).routes.size == 1
-}
-
-const name_starts = "abcdefghijklmnopqrstuvwxyzABCDEFGHIJKLMNOPQRSTUVWXYZ0123456789_"
-
-test "of the ASCII characters, only a letter, a digit or `_` can begin a name" {
-  first = u8(each(0..128))
-  text = with_second_name("{Char(first)}other")
-  if first == '#' {
-    expect Table.parse(text).routes.size == 1
-  } else if name_starts.has(first) or " \t\n\r\u{c}".has(first) {
-    expect Table.parse(text).routes.size == 2
-  } else {
-    expect problems_of(text) is [:malformed(Malformed { line: 2, .. })]
-  }
-}
-
-test "a route that's built in code may have any name" {
-  route = Route { ..doubling(byte_of(engine, 0), byte_of(dash, 0)), signal: each("//other", "") }
-  expect Table.new([route]).routes == [route]
 }

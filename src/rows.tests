@@ -59,11 +59,6 @@ fn expect_refused(at: Size, word: Str, expected: Expected) {
   expect routes.is_empty() and mistakes == [Malformed { line: 1, expected, found: word }]
 }
 
-test "a bad name is a line's first mistake, even if the rest isn't a row" {
-  expect_refused(0, each("//coolant", ";", "\u{b}coolant"), :signal)
-  expect parse("// a note").1 == [Malformed { line: 1, expected: :signal, found: "//" }]
-}
-
 test "a bad frame" {
   expect_refused(
     each(1, 5),

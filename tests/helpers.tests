@@ -1,6 +1,6 @@
-// The frames and sample tables that the package's tests share.
+// The helpers and sample tables that the package's tests share.
 
-import gateway { Frame, FrameId }
+import gateway { Frame, FrameId, Problem, Table }
 
 // A frame that starts with these bytes, and then has zeros.
 pub fn frame_of(id: FrameId, start: [u8]) -> Frame {
@@ -9,6 +9,18 @@ pub fn frame_of(id: FrameId, start: [u8]) -> Frame {
 
 pub fn body(number: u16, start: [u8]) -> Frame { frame_of(FrameId.body(number), start) }
 pub fn drive(number: u16, start: [u8]) -> Frame { frame_of(FrameId.drive(number), start) }
+
+// The problems of a table with this text, which are none if it's accepted.
+pub fn problems_of(text: Str) -> List<Problem> {
+  _ = Table.parse(text) catch refused { return refused.problems }
+  []
+}
+
+// Its refusal as it's printed, which is empty if it's accepted.
+pub fn report_on(text: Str) -> Text {
+  _ = Table.parse(text) catch refused { return "{refused}" }
+  ""
+}
 
 // Two sources share a target, and neither row has an option.
 pub const two_signals = """
