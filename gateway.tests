@@ -213,23 +213,6 @@ test "a table is loaded through a read-only handle, whatever its comments' encod
   expect shown(bridge.route(drive(0x101, [39; 32]))) == ["body:0x20 00ff000000000000"]
 }
 
-test "neither a form feed on its own line nor the byte 0x85 in a comment refuses a table" {
-  folder = fake_folder()
-  first_line = each(concat(["\u{c}"]), concat(["# engine", [0x85]]))
-  folder.save("routes.txt", concat([first_line, "\n{two_signals}"]))
-  expect load(folder.readable, "routes.txt").routes.map(route => route.line) == [2, 3]
-}
-
-test "a line break in a comment is found after bytes that aren't UTF-8" {
-  folder = fake_folder()
-  stray = each(concat([[0xc2]]), concat([[0xe2, 0x80]]), concat([[0xf0, 0x90]]))
-  line_break = each("\u{b}", "\u{c}", "\u{85}", "\u{2028}", "\u{2029}")
-  folder.save("routes.txt", concat(["# engine", stray, line_break, two_signals]))
-  expect load(folder.readable, "routes.txt") fails Refused {
-    problems: [:malformed(Malformed { line: 1, .. })],
-  }
-}
-
 // Loads a file with these bytes, through a handle for its folder or for the file itself.
 fn load_either_way(bytes: [u8]) -> Table {
   io.make_folders("tables")

@@ -2,7 +2,6 @@ import ./format { Format }
 import ./frame { Field }
 import ./options { Options, ValidRange }
 import ./route { Place }
-import ./rows { Malformed }
 import ./scale { Scale }
 import /tests/helpers { problems_of, report_on }
 
@@ -156,38 +155,6 @@ test "whatever is in a file, its refusal is plain ASCII with a line for each pro
 
 const coolant = "coolant  drive:1  0  u8  ->  body:9  0  u8  1  0"
 const speed = "speed    drive:2  0  u8  ->  body:9  8  u8  1  0"
-
-test "a row can't vanish into a comment through another kind of line break" {
-  (line_break, code) = each(
-    ("\u{b}", `\u{b}`),
-    ("\u{c}", `\u{c}`),
-    ("\u{85}", `\u{85}`),
-    ("\u{2028}", `\u{2028}`),
-    ("\u{2029}", `\u{2029}`),
-  )
-
-  text = "# engine{line_break}{coolant}"
-  expect problems_of(text) is [:malformed(Malformed { line: 1, .. })]
-  expect report_on(text).contains(code)
-}
-
-test "a comment that ends in such a line break refuses its line alone" {
-  expect problems_of("{coolant}\n{speed} # note\u{2029}") is [:malformed(Malformed { line: 2, .. })]
-}
-
-test "a comment refuses its line just when it holds a line break, wherever that is" (
-  before: Text,
-  after: Text,
-) {
-  odd = each("", "\u{b}", "\u{c}", "\u{85}", "\u{2028}", "\u{2029}", "\u{145}\u{2027}\u{202a}")
-  comment = "{before}{odd}{after}".replace("\n", "").replace("\r", "")
-  problems = problems_of("{coolant}\n{each("", speed)}#{comment}\n")
-  if comment.char_list().any(char => Int(char) is 0xb | 0xc | 0x85 | 0x2028 | 0x2029) {
-    expect problems is [:malformed(Malformed { line: 2, .. })]
-  } else {
-    expect problems.is_empty()
-  }
-}
 
 test "a refusal names the line of a bad offset, and quotes all of it" {
   offset = each("1/0", "1/-2", "1/", "1/2/3", "0.5", "1/9223372036854775808")

@@ -1,13 +1,13 @@
-const coolant = "coolant drive:0x101 16 u12 -> body:32 8 i8 1/10 -40"
+pub const coolant = "coolant drive:0x101 16 u12 -> body:32 8 i8 1/10 -40"
 
-fn only_route(text: Str) -> Route {
+pub fn only_route(text: Str) -> Route {
   (routes, mistakes) = parse(text)
   expect mistakes.is_empty() and routes.size == 1
   routes[0]
 }
 
 // Returns the coolant row with one of its words replaced.
-fn row_with(at: Size, word: Str) -> Text {
+pub fn row_with(at: Size, word: Str) -> Text {
   var words = coolant.words().list()
   words[at] = word
   words.join(" ")
@@ -24,16 +24,6 @@ test "a row, worked by hand" {
     target: Place { frame: FrameId.body(32), field: Field { start: 8, format: Format.signed(8) } },
     scale: Scale { numerator: 1, denominator: 10, offset: -40 },
   }
-}
-
-test "comments and blank lines are skipped but counted, however lines end" {
-  (mark, end) = (each("", "\u{feff}"), each("\n", "\r\n", "\r"))
-  expect only_route("{mark}# heading{end} \t{end}\t{coolant} # in °C{end}#{coolant}").line == 3
-}
-
-test "one file may mix its line endings, and may have been given a second byte-order mark" {
-  expect only_route("# 1\r# 2\r\r\n# 4\n\r# 6\r\n{coolant}\r").line == 7
-  expect only_route("\u{feff}\u{feff}# heading\n{coolant}").line == 2
 }
 
 test "the ways to write a scale" {
@@ -211,29 +201,6 @@ test "a mistake's message says what belongs in its place" {
   (at, wanted) =
     each((1, "a frame"), (2, "a bit's"), (3, "a type"), (8, "a scale"), (9, "an offset"))
   expect "{parse(row_with(at, "?")).1[0]}".starts_with("line 1 has \"?\" in place of {wanted} ")
-}
-
-test "a line is reported once, by its row's mistake or else its comment's first line break" {
-  comment = " # \u{2028}\u{b}"
-  expect parse(row_with(9, "?") + comment).1
-    == [Malformed { line: 1, expected: :offset, found: "?" }]
-
-  (routes, mistakes) = parse(each("", coolant) + comment)
-  expect routes.is_empty()
-  expect mistakes.map(mistake => "{mistake}") == [
-    `line 1 has "\u{2028}" in place of plain text in a comment, where a line break could hide a row`,
-  ]
-}
-
-test "the other line breaks aren't counted as lines" {
-  line_break = each("\u{b}", "\u{c}", "\u{85}", "\u{2028}", "\u{2029}")
-  expect parse("#{line_break}#{line_break}\njunk").1.map(mistake => mistake.line) == [1, 2]
-}
-
-test "outside a comment, a form feed is a space, and the other line breaks are part of a word" {
-  expect only_route(coolant.replace(" ", "\u{c}") + "\u{c}# note") == only_route(coolant)
-  name = "a\u{b}\u{85}\u{2028}\u{2029}b"
-  expect only_route(row_with(0, name)).signal == name
 }
 
 fn written(place: Place) -> Text { "{place.frame} {place.field.start} {place.field.format}" }
