@@ -1,7 +1,18 @@
-// Codes and timeouts: what a gateway sends while a signal is waiting, and when it goes stale.
+// A row's status, and what a gateway sends while its signal is waiting and when it goes stale.
 
 import gateway { FrameId, Gateway, Table }
-import ./helpers { body, coded_signals, drive }
+import ./helpers { body, coded_signals, drive, two_signals }
+
+test "a row with no options has a status too, which `remember` doesn't change" {
+  var bridge = Gateway.new(Table.parse(two_signals.replace("8  u8", "8  u4")))
+  bridge.remember(drive(2, [1]))
+  expect bridge.statuses() == [:waiting, :waiting]
+  _ = bridge.route(drive(2, [16]))
+  bridge.remember(each(drive(2, [1, 1]), body(9, [1, 1])))
+  expect bridge.statuses() == [:waiting, :saturated]
+  _ = bridge.route(drive(2, [15]))
+  expect bridge.statuses() == [:waiting, :good]
+}
 
 test "a field holds its code until its signal arrives" {
   var bridge = Gateway.new(Table.parse(coded_signals))

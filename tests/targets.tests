@@ -1,7 +1,7 @@
-import ./tests/helpers {
-  body, coded_signals, cruise_signals, drive, frame_of, limited_signals, two_signals,
-  two_way_signals,
-}
+// Which targets an incoming frame sends, in what order, and what they hold.
+
+import gateway { Field, Format, Frame, FrameId, Gateway, Place, Route, Scale, Table }
+import ./helpers { body, drive, two_way_signals }
 
 // Copies a byte from one frame to another.
 fn byte_route(source: FrameId, source_byte: Size, target: FrameId, target_byte: Size) -> Route {
@@ -51,17 +51,6 @@ test "a frame that's both a source and a target keeps what its sender put in it"
   ]))
   _ = bridge.route(body(0x20, [0x77; 8]))
   expect shown(bridge.route(drive(0x101, [0x11; 32]))) == ["body:0x20 1177777777777777"]
-}
-
-test "a row with no options has a status too, which `remember` doesn't change" {
-  var bridge = Gateway.new(Table.parse(two_signals.replace("8  u8", "8  u4")))
-  bridge.remember(drive(2, [1]))
-  expect bridge.statuses() == [:waiting, :waiting]
-  _ = bridge.route(drive(2, [16]))
-  bridge.remember(each(drive(2, [1, 1]), body(9, [1, 1])))
-  expect bridge.statuses() == [:waiting, :saturated]
-  _ = bridge.route(drive(2, [15]))
-  expect bridge.statuses() == [:waiting, :good]
 }
 
 test "a gateway that's given its own frame takes it for a reading, as README.md warns" {
