@@ -67,6 +67,17 @@ test "a field can be given any start value until its source is routed" {
   expect bridge.route(body(1, [0xff])) == [drive(2, [0x50, 0x46, 0x07])]
 }
 
+test "a waiting field is sent as its frame arrived, whatever its limits, and every time" {
+  var bridge = Gateway.new(Table.parse(cruise_signals))
+  expect bridge.route(body(3, [0x07])) == [drive(2, [0x00, 0x00, 0x07])]
+  expect bridge.route(drive(2, [0xff, 0xff, 0x11, 0x55])).is_empty()
+  for _ in 0..2 {
+    expect bridge.route(body(3, [0x07])) == [drive(2, [0xff, 0xff, 0x07, 0x55])]
+  }
+
+  expect bridge.statuses() == [:waiting, :good]
+}
+
 test "limits apply neither to a field that's waiting nor to what's remembered" {
   var bridge = Gateway.new(Table.parse(limited_signals))
   expect bridge.latest(FrameId.drive(2)) == drive(2, [])

@@ -1,7 +1,7 @@
 // A row's status, and what a gateway sends while its signal is waiting and when it goes stale.
 
 import gateway { FrameId, Gateway, Table }
-import ./helpers { body, coded_signals, drive, two_signals }
+import ./helpers { body, coded_signals, drive, two_signals, two_way_signals }
 
 test "a row with no options has a status too, which `remember` doesn't change" {
   var bridge = Gateway.new(Table.parse(two_signals.replace("8  u8", "8  u4")))
@@ -58,4 +58,24 @@ test "the largest code, timeout and time" {
   expect bridge.route(drive(1, [0xff; 8])) == [body(9, (u64.max_value() - 1).le_bytes())]
   expect bridge.advance_to(Int.max_value()).is_empty()
   expect bridge.statuses() == [:saturated]
+}
+
+test "after a clock restarts, nothing goes stale until it catches up" {
+  var bridge = Gateway.new(Table.parse(two_way_signals))
+  expect bridge.advance_to(1_000_000).is_empty()
+  expect bridge.route(drive(1, [0x58])) == [body(9, [0x58])]
+  expect bridge.advance_to(10).is_empty()
+  expect bridge.advance_to(5000).is_empty()
+  expect bridge.time == 1_000_000 and bridge.statuses() == [:good, :waiting]
+  expect bridge.advance_to(1_000_100).is_empty()
+  expect bridge.advance_to(1_000_101) == [body(9, [0xff])]
+}
+
+test "a source frame that's also a target is sent with its stale source bits" {
+  var bridge = Gateway.new(Table.parse(two_way_signals))
+  _ = bridge.route(drive(1, [0x58]))
+  expect bridge.advance_to(5000) == [body(9, [0xff])]
+  expect bridge.route(body(2, [0x78])) == [drive(1, [0x58, 0x78])]
+  expect bridge.statuses() == [:stale, :good]
+  expect bridge.latest(FrameId.body(9)) == body(9, [0xff])
 }

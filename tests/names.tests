@@ -17,6 +17,13 @@ test "a name may begin with a digit, `_` or what isn't ASCII, and may go on with
   expect Table.parse(with_second_name("#other")).routes.size == 1
 }
 
+test "a name may begin with a byte that isn't UTF-8, which is read as U+FFFD" {
+  folder = fake_folder()
+  folder.save("routes.txt", concat([[0xd6], "l drive:1 0 u8 -> body:9 0 u8 1 0"]))
+  expect gateway.load(folder.readable, "routes.txt").routes.map(route => route.signal)
+    == ["\u{fffd}l"]
+}
+
 const name_starts = "abcdefghijklmnopqrstuvwxyzABCDEFGHIJKLMNOPQRSTUVWXYZ0123456789_"
 
 test "of the ASCII characters, only a letter, a digit or `_` can begin a name" {

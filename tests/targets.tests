@@ -1,6 +1,6 @@
 // Which targets an incoming frame sends, in what order, and what they hold.
 
-import gateway { Field, Format, Frame, FrameId, Gateway, Place, Route, Scale, Table }
+import gateway { Field, Format, Frame, FrameId, Gateway, Options, Place, Route, Scale, Table }
 import ./helpers { body, drive, two_way_signals }
 
 // Copies a byte from one frame to another.
@@ -32,6 +32,21 @@ test "each target is sent once, in the table's order" {
   expect shown(bridge.route(drive(0x101, [0x11; 32])))
     == ["body:0x21 1100000000000011", "body:0x20 1100000000000000"]
   expect bridge.route(drive(0x102, [0x22; 32])).is_empty()
+}
+
+test "the order of routes that are built in code is their list's, and not their lines'" {
+  source = FrameId.drive(1)
+  options = Options { na: 255, timeout: 5 }
+  var bridge = Gateway.new(Table.new([
+    Route { ..byte_route(source, 0, FrameId.body(7), 0), line: 9, options },
+    Route { ..byte_route(source, 1, FrameId.body(2), 0), line: 3, options },
+    Route { ..byte_route(source, 2, FrameId.body(7), 1), line: 1, options },
+  ]))
+
+  expect bridge.table.routes_from(source).map(route => route.line) == [9, 3, 1]
+  expect bridge.table.targets_of(source) == [FrameId.body(7), FrameId.body(2)]
+  expect bridge.route(drive(1, [0x01, 0x02, 0x03])) == [body(7, [0x01, 0x03]), body(2, [0x02])]
+  expect bridge.advance_to(6) == [body(7, [0xff, 0xff]), body(2, [0xff])]
 }
 
 test "a target keeps what other sources put in it" {

@@ -1,6 +1,8 @@
 // What one row sends for a value, and the status that it gets: rescaling, codes and limits.
 
-import gateway { Frame, FrameId, Gateway, Status, Table, Value }
+import gateway {
+  Frame, FrameId, Gateway, Options, Refused, Route, Status, Table, ValidRange, Value, BadOption,
+}
 import ./helpers { body, coded_signals, drive, limited_signals }
 
 // Routes each value in turn from this row's source, and expects what's sent and the row's status.
@@ -163,4 +165,19 @@ test "a limit that's the code doesn't make a real reading look missing" {
     (-300, -127, :saturated),
     (0, -127, :saturated),
   ])
+}
+
+test "a route that's in no table translates with options that a table would refuse" {
+  plain = Table.parse("s drive:1 0 u8 -> body:9 0 u8 1 0").routes[0]
+  inner_code = Route { ..plain, options: Options { na: 100 } }
+  expect [99, 100, 101].map(value => inner_code.translate(value)) == [99, 99, 101]
+  expect Table.new([inner_code]) fails Refused {
+    problems: [:option(BadOption { option: :na, .. })],
+  }
+
+  no_code = Route { ..plain, options: Options { valid: ValidRange { low: 0, high: 9 } } }
+  expect no_code.translate(50) == 50
+  expect Table.new([no_code]) fails Refused {
+    problems: [:option(BadOption { option: :valid, .. })],
+  }
 }
