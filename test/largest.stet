@@ -31,24 +31,13 @@ fn problems_in_file(text: Str) -> List<Problem> {
   panic("a table with overlapping rows was accepted")
 }
 
-fn route_within_limits(text: Str) {
-  var bridge = Gateway.new(load_from_file(text.replace("\n", " limit=100..30000\n")))
-  for number in 0..frame_count {
-    sent = bridge.route(Frame.new(FrameId.body(u16(number)), (u64(number) << 48).le_bytes()))
-    half = number / 2 + Int(number % 4 == 3)
-    if sent.size != 1 or sent[0].payload().le16(19) != u16(half.clamp(100, 30_000)) {
-      panic("with limits, {number} was routed as {sent}")
-    }
-  }
-}
-
-fn main() {
-  text = full_table()
+// Routes every body frame, and expects its last quarter to be halved and kept from low to high.
+fn route_every_frame(text: Str, low: Int, high: Int) {
   var bridge = Gateway.new(load_from_file(text))
   for number in 0..frame_count {
     incoming = Frame.new(FrameId.body(u16(number)), (u64(number) << 48).le_bytes())
     sent = bridge.route(incoming)
-    half = number / 2 + Int(number % 4 == 3)
+    half = (number / 2 + Int(number % 4 == 3)).clamp(low, high)
     if sent.size != 1 or sent[0].payload().le16(19) != u16(half) {
       panic("{incoming} was routed as {sent}")
     }
@@ -64,8 +53,12 @@ fn main() {
     shown = bridge.latest(target)
     if shown.payload().le32(19) != 0x5555_0000 + u32(half) { panic("{sent} became {shown}") }
   }
+}
 
-  route_within_limits(text)
+fn main() {
+  text = full_table()
+  route_every_frame(text, 0, 0xffff)
+  route_every_frame(text.replace("\n", " limit=100..30000\n"), 100, 30_000)
 
   late = problems_in_file(text + "s body:0 15 u1 -> drive:0 0 u1 1 0")
   if late is not [:overlap(RowField { line: 262_145, .. }, RowField { line: 1, .. })] {
