@@ -21,8 +21,8 @@ import ./src/routing
 import ./src/rows
 import ./src/scale
 import ./src/slots {
-  Slots, are_kept_for, contents, deliver, first_slots, merge, receive, rows_with_readings,
-  keeps_field, put_codes, slot_at, slot_for,
+  Slots, are_kept_for, contents, deliver, first_slots, receive, rows_with_readings, keeps_field,
+  put_codes, slot_at, slot_for,
 }
 import ./src/timers { Timers, no_deadline }
 
@@ -155,14 +155,7 @@ pub fn Gateway.remember(edit self, frame: Frame) {
 
   claim @has_same_arrivals(old self)
 
-  // The steps here only make the proof quicker and steadier.
-  prove every position: Int {
-    @is_filled(frame.id, position)
-      == any field in slot_at(@slots, frame.id).filled { field.covers(position) }
-  }
-
-  edit slot = slot_for(edit @slots, frame.id)
-  slot.frame = merge(frame, slot.frame, slot.filled)
+  slot_for(edit @slots, frame.id).store(frame)
 
   prove slots.differ_only_in_contents(old @slots, @slots)
   prove every route in @table.routes {
@@ -193,10 +186,7 @@ pub fn Gateway.route(edit self, incoming: Frame) -> List<Frame> {
   // Of all the frames that can arrive, only a row's own source changes a field that it has filled.
   claim every route in @table.routes {
     if (old self).has_filled(route) and route.source.frame != incoming.id {
-      (id, field) = (route.target.frame, route.target.field)
-      every position in field.start..field.start + field.format.width {
-        @latest(id).bit(position) == (old self).latest(id).bit(position)
-      }
+      keeps_field(old @slots, @slots, route.target)
     }
   }
 
@@ -376,9 +366,7 @@ pub spec fn Gateway.tells_truth(self, route: Route) -> Bool {
 }
 
 // Whether the row has put a reading or its code in its field.
-pub spec fn Gateway.has_filled(self, route: Route) -> Bool {
-  route.has_code() or @has_routed(route.source.frame)
-}
+pub spec fn Gateway.has_filled(self, route: Route) -> Bool { slots.has_filled(@slots, route) }
 
 // Whether this bit is in a field that its row has filled.
 pub spec fn Gateway.is_filled(self, id: FrameId, position: Int) -> Bool {

@@ -39,21 +39,35 @@ pub spec fn slot_at(slots: Slots, id: FrameId) -> Slot {
 
 // Each slot holds its own frame, and lists just the fields and rows that it should.
 pub spec fn are_kept_for(slots: Slots, routes: [Route]) -> Bool {
+  // So the bits that `Slot.store` keeps are just the filled ones.
+  claim if result {
+    every id: FrameId {
+      every position: Int {
+        (any field in slot_at(slots, id).filled { field.covers(position) })
+          == is_filled(slots, routes, id, position)
+      }
+    }
+  }
+
   every id: FrameId {
     slot = slot_at(slots, id)
     slot.frame.id == id
       and (if slot.last_routed is some(frame) { frame.id == id })
-      and (every field: Field {
-        slot.filled.has(field) == any route in routes {
-          has_filled(slots, route) and route.target.frame == id and route.target.field == field
-        }
-      })
+      and lists_filled(slots, routes, id)
       and every row: Size {
         slot.timed_rows.has(row)
           == (row < routes.size
             and routes[row].source.frame == id
             and routes[row].options.timeout is not none)
       }
+  }
+}
+
+pub spec fn lists_filled(slots: Slots, routes: [Route], id: FrameId) -> Bool {
+  every field: Field {
+    slot_at(slots, id).filled.has(field) == any route in routes {
+      has_filled(slots, route) and route.target.frame == id and route.target.field == field
+    }
   }
 }
 
@@ -116,20 +130,21 @@ pub spec fn differ_only_in_contents(before: Slots, after: Slots) -> Bool {
   }
 }
 
-// Returns the incoming frame with the earlier one's bits in these fields.
-pub fn merge(incoming: Frame, earlier: Frame, kept: [Field]) -> Frame {
-  proved require incoming.id == earlier.id, every field in kept { field.fits(earlier.id.bus) }
-  claim result.id == incoming.id and is_merged(result, incoming, earlier, kept)
+// Stores a new version of the slot's frame, apart from its filled fields, which keep their bits.
+pub fn Slot.store(edit self, incoming: Frame) {
+  proved require incoming.id == @frame.id, every field in @filled { field.fits(@frame.id.bus) }
+  claim self == Slot { ..old self, frame: @frame }
+  claim @frame.id == incoming.id and is_merged(@frame, incoming, old @frame, @filled)
 
   var merged = incoming
-  for at, field in kept {
+  for at, field in @filled {
     // The fields so far are the earlier frame's, and every other bit is the incoming one's.
-    invariant merged.id == incoming.id and is_merged(merged, incoming, earlier, kept[..at])
+    invariant merged.id == incoming.id and is_merged(merged, incoming, @frame, @filled[..at])
 
-    merged.pack(field, earlier.unpack(field))
+    merged.pack(field, @frame.unpack(field))
   }
 
-  merged
+  @frame = merged
 }
 
 pub spec fn is_merged(merged: Frame, incoming: Frame, earlier: Frame, kept: [Field]) -> Bool {
@@ -164,18 +179,14 @@ pub fn receive(edit slots: Slots, edit timers: Timers, table: Table, incoming: F
       }
   }
 
-  prove every position: Int {
-    (any field in slot_at(slots, incoming.id).filled { field.covers(position) })
-      == is_filled(slots, table.routes, incoming.id, position)
-  }
-
   edit slot = slot_for(edit slots, incoming.id)
-  slot.frame = merge(incoming, slot.frame, slot.filled)
+  slot.store(incoming)
   is_first = slot.last_routed is none
   slot.last_routed = incoming
   slot.routed_at = time
   restart_timers(edit timers, table.routes, slot.timed_rows, time)
   if is_first { mark_filled(edit slots, table.routes_from(incoming.id)) }
+  proof arrival_keeps_lists(old slots, slots, table, incoming.id)
 }
 
 // The incoming frame is stored, apart from its filled bits, and every other frame is as it was.
