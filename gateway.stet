@@ -11,6 +11,7 @@ must terminate
 import grants
 import io
 import system
+import ./src/arrivals { deliver, receive }
 import ./src/format
 import ./src/frame
 import ./src/grammar { spells_table }
@@ -21,8 +22,8 @@ import ./src/routing
 import ./src/rows
 import ./src/scale
 import ./src/slots {
-  Slots, are_kept_for, contents, deliver, first_slots, receive, rows_with_readings, keeps_field,
-  put_codes, slot_at, slot_for,
+  Slots, are_kept_for, contents, first_slots, rows_with_readings, keeps_field, put_codes, slot_at,
+  slot_for,
 }
 import ./src/timers { Timers, no_deadline }
 
@@ -198,7 +199,7 @@ pub fn Gateway.route(edit self, incoming: Frame) -> List<Frame> {
       keeps_field(old @slots, @slots, route.target)
     }
   } by {
-    slots.routing_keeps_field(old @slots, received, @slots, @table, incoming, route)
+    arrivals.routing_keeps_field(old @slots, received, @slots, @table, incoming, route)
   }
 
   prove every route in @table.routes {
