@@ -12,6 +12,7 @@ import grants
 import io
 import system
 import ./src/arrivals { deliver, receive }
+import ./src/expiry { put_codes, rows_with_readings }
 import ./src/format
 import ./src/frame
 import ./src/grammar { spells_table }
@@ -21,10 +22,7 @@ import ./src/route
 import ./src/routing
 import ./src/rows
 import ./src/scale
-import ./src/slots {
-  Slots, are_kept_for, contents, first_slots, rows_with_readings, keeps_field, put_codes, slot_at,
-  slot_for,
-}
+import ./src/slots { Slots, are_kept_for, contents, first_slots, keeps_field, slot_at, slot_for }
 import ./src/timers { Timers, no_deadline }
 
 pub type Value = format.Value
@@ -263,10 +261,10 @@ pub fn Gateway.advance_to(edit self, time: Int) -> List<Frame> {
   prove every row, route in @table.routes {
     if not lost.has(row) { keeps_field(old @slots, @slots, route.target) }
   } by {
-    slots.codes_keep_field(old @slots, @slots, @table, lost, row)
+    expiry.codes_keep_field(old @slots, @slots, @table, lost, row)
   }
 
-  targets = routing.targets_of_rows(@table.routes, lost)
+  targets = expiry.targets_of_rows(@table.routes, lost)
   sent = targets.map(id => contents(@slots, id))
   proof losses_are_in_order(old self, self, lost, targets)
   prove sent.map(target => target.id) == targets

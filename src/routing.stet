@@ -10,7 +10,6 @@ import ./grammar {
 import ./problems { Problem, is_sound, names_faults }
 import ./route { Route }
 import ./rows
-import ./timers { is_rising }
 
 pub type Table { pub readonly routes: List<Route>, by_source: Map<FrameId, List<Route>> }
   claim is_sound(@routes)
@@ -163,39 +162,4 @@ pub spec fn is_in_table_order(targets: [FrameId], routes: [Route]) -> Bool {
 
 pub spec fn first_route_to(target: FrameId, routes: [Route]) -> Int {
   routes.find_where(route => route.target.frame == target) else routes.size
-}
-
-// Returns the targets of the routes at these positions, each once, by the first that names it. The
-// rows of a whole table can go stale together, so it doesn't search a list as `targets_of` does.
-pub fn targets_of_rows(routes: [Route], rows: [Size]) -> List<FrameId> {
-  proved require every row in rows { row < routes.size }
-  proved require is_rising(rows)
-  claim are_targets_of_rows(result, routes, rows)
-
-  var seen = Set<FrameId>(), targets = List<FrameId>()
-  for at, row in rows {
-    invariant every id: FrameId { seen.has(id) == targets.has(id) }
-    invariant are_targets_of_rows(targets, routes, rows[..at])
-
-    id = routes[row].target.frame
-    if seen.add(id) { targets.push(id) }
-  }
-
-  targets
-}
-
-pub spec fn are_targets_of_rows(targets: [FrameId], routes: [Route], rows: [Size]) -> Bool {
-  (every row in rows { row < routes.size and targets.has(routes[row].target.frame) })
-    and (every id in targets {
-      any row in rows { routes[row].target.frame == id }
-    })
-    and every i in 0..targets.size {
-      every j in 0..i {
-        any earlier in rows {
-          routes[earlier].target.frame == targets[j] and every row in rows {
-            if routes[row].target.frame == targets[i] { earlier < row }
-          }
-        }
-      }
-    }
 }

@@ -9,7 +9,6 @@ import ./frame { Field, Frame, FrameId }
 import ./problems { has_sound_options }
 import ./route { Place, Route }
 import ./routing { Table }
-import ./timers { Timers, is_rising }
 
 // Whole milliseconds, on the host's clock.
 pub type Time = Int where it >= 0
@@ -24,6 +23,23 @@ pub data Slot {
   filled: List<Field> = [],  // The fields that rows have filled, with a reading or a code.
 }
 
+// Stores a new version of the slot's frame, apart from its filled fields, which keep their bits.
+pub fn Slot.store(edit self, incoming: Frame) {
+  proved require incoming.id == @frame.id, every field in @filled { field.fits(@frame.id.bus) }
+  claim self == Slot { ..old self, frame: @frame }
+  claim @frame.id == incoming.id and is_merged(@frame, incoming, old @frame, @filled)
+
+  var merged = incoming
+  for at, field in @filled {
+    // The fields so far are the earlier frame's, and every other bit is the incoming one's.
+    invariant merged.id == incoming.id and is_merged(merged, incoming, @frame, @filled[..at])
+
+    merged.pack(field, @frame.unpack(field))
+  }
+
+  @frame = merged
+}
+
 pub type Slots = Map<FrameId, Slot>
 
 // Returns a frame's slot, and first adds a blank one if it has none.
@@ -32,6 +48,29 @@ pub fn slot_for(edit slots: Slots, id: FrameId) -> edit Slot {
 }
 
 pub fn contents(slots: Slots, id: FrameId) -> Frame { slots.get(id)?.frame else Frame.zeros(id) }
+
+// Returns a new gateway's slots, in which each field that has a code holds it.
+pub fn first_slots(table: Table) -> Slots {
+  claim are_kept_for(result, table.routes) and are_new(result, table.routes)
+
+  var slots: Slots = Map()
+  for row, route in table.routes {
+    invariant are_kept_for(slots, table.routes[..row]) and are_new(slots, table.routes[..row])
+
+    if route.options.timeout is not none {
+      slot_for(edit slots, route.source.frame).timed_rows.push(row)
+    }
+
+    code = route.options.na else continue
+    edit slot = slot_for(edit slots, route.target.frame)
+    slot.frame.pack(route.target.field, code)
+    slot.filled.push(route.target.field)
+  }
+
+  slots
+}
+
+// Terms for the claims of this module and of those that change the slots
 
 pub spec fn slot_at(slots: Slots, id: FrameId) -> Slot {
   slots.get(id) else Slot { frame: Frame.zeros(id) }
@@ -71,29 +110,22 @@ pub spec fn lists_filled(slots: Slots, routes: [Route], id: FrameId) -> Bool {
   }
 }
 
+// Whether the row has put a reading or its code in its field.
 pub spec fn has_filled(slots: Slots, route: Route) -> Bool {
   route.has_code() or slot_at(slots, route.source.frame).last_routed is not none
 }
 
-// Returns a new gateway's slots, in which each field that has a code holds it.
-pub fn first_slots(table: Table) -> Slots {
-  claim are_kept_for(result, table.routes) and are_new(result, table.routes)
-
-  var slots: Slots = Map()
-  for row, route in table.routes {
-    invariant are_kept_for(slots, table.routes[..row]) and are_new(slots, table.routes[..row])
-
-    if route.options.timeout is not none {
-      slot_for(edit slots, route.source.frame).timed_rows.push(row)
-    }
-
-    code = route.options.na else continue
-    edit slot = slot_for(edit slots, route.target.frame)
-    slot.frame.pack(route.target.field, code)
-    slot.filled.push(route.target.field)
+pub spec fn is_filled(slots: Slots, routes: [Route], id: FrameId, position: Int) -> Bool {
+  any route in routes {
+    has_filled(slots, route) and route.target.frame == id and route.target.field.covers(position)
   }
+}
 
-  slots
+pub spec fn is_merged(merged: Frame, incoming: Frame, earlier: Frame, kept: [Field]) -> Bool {
+  every position: Int {
+    is_kept = any field in kept { field.covers(position) }
+    merged.bit(position) == if is_kept { earlier.bit(position) } else { incoming.bit(position) }
+  }
 }
 
 // Nothing has been routed, and every frame has its codes and is otherwise zeros.
@@ -116,6 +148,7 @@ pub spec fn holds_code(slots: Slots, route: Route) -> Bool {
     and slot_at(slots, route.target.frame).frame.holds(route.target.field, code)
 }
 
+// The field's bits are unchanged.
 pub spec fn keeps_field(before: Slots, after: Slots, place: Place) -> Bool {
   (was, now) = (slot_at(before, place.frame).frame, slot_at(after, place.frame).frame)
   every k in 0..place.field.format.width {
@@ -128,92 +161,4 @@ pub spec fn differ_only_in_contents(before: Slots, after: Slots) -> Bool {
     (was, now) = (slot_at(before, id), slot_at(after, id))
     now == Slot { ..was, frame: now.frame } and now.frame.id == id
   }
-}
-
-// Stores a new version of the slot's frame, apart from its filled fields, which keep their bits.
-pub fn Slot.store(edit self, incoming: Frame) {
-  proved require incoming.id == @frame.id, every field in @filled { field.fits(@frame.id.bus) }
-  claim self == Slot { ..old self, frame: @frame }
-  claim @frame.id == incoming.id and is_merged(@frame, incoming, old @frame, @filled)
-
-  var merged = incoming
-  for at, field in @filled {
-    // The fields so far are the earlier frame's, and every other bit is the incoming one's.
-    invariant merged.id == incoming.id and is_merged(merged, incoming, @frame, @filled[..at])
-
-    merged.pack(field, @frame.unpack(field))
-  }
-
-  @frame = merged
-}
-
-pub spec fn is_merged(merged: Frame, incoming: Frame, earlier: Frame, kept: [Field]) -> Bool {
-  every position: Int {
-    is_kept = any field in kept { field.covers(position) }
-    merged.bit(position) == if is_kept { earlier.bit(position) } else { incoming.bit(position) }
-  }
-}
-
-pub spec fn is_filled(slots: Slots, routes: [Route], id: FrameId, position: Int) -> Bool {
-  any route in routes {
-    has_filled(slots, route) and route.target.frame == id and route.target.field.covers(position)
-  }
-}
-
-// Returns those of these rows whose fields hold anything but their codes.
-pub fn rows_with_readings(slots: Slots, table: Table, rows: [Size]) -> List<Size> {
-  proved require every id: FrameId { slot_at(slots, id).frame.id == id }
-  proved require is_rising(rows), every row in rows { row < table.routes.size }
-  claim is_rising(result)
-  claim every row: Size {
-    result.has(row) == (rows.has(row) and not holds_code(slots, table.routes[row]))
-  }
-
-  rows.filter(row => holds_reading(slots, table.routes[row]))
-}
-
-fn holds_reading(slots: Slots, route: Route) -> Bool {
-  proved require slot_at(slots, route.target.frame).frame.id == route.target.frame
-  proved require route.target.is_inside_frame()
-  claim result == not holds_code(slots, route)
-
-  (target, field) = (contents(slots, route.target.frame), route.target.field)
-  proof if route.options.na is some(code) and target.holds(field, code) {
-    bits_decide_value(field.format, target.unpack(field), code)
-  }
-
-  target.unpack(field) != route.options.na
-}
-
-// Puts the codes of the rows at these positions in their fields.
-pub fn put_codes(edit slots: Slots, table: Table, rows: [Size]) {
-  proved require every id: FrameId { slot_at(slots, id).frame.id == id }
-  proved require every row in rows { row < table.routes.size and table.routes[row].has_code() }
-  claim differ_only_in_contents(old slots, slots)
-  claim have_gained_codes(old slots, slots, table.routes, rows)
-
-  for at, row in rows {
-    invariant differ_only_in_contents(old slots, slots)
-    invariant have_gained_codes(old slots, slots, table.routes, rows[..at])
-
-    route = table.routes[row]
-    if route.options.na is some(code) {
-      slot_for(edit slots, route.target.frame).frame.pack(route.target.field, code)
-    }
-  }
-}
-
-// These rows' fields hold their codes, and no other bit has changed.
-pub spec fn have_gained_codes(before: Slots, after: Slots, routes: [Route], rows: [Size]) -> Bool {
-  (every row, route in routes {
-    if rows.has(row) { holds_code(after, route) }
-  })
-    and every id: FrameId {
-      every position: Int {
-        slot_at(after, id).frame.bit(position) == slot_at(before, id).frame.bit(position)
-          or any row, route in routes {
-            rows.has(row) and route.target.frame == id and route.target.field.covers(position)
-          }
-      }
-    }
 }

@@ -36,7 +36,7 @@ proof fn losses_are_in_order(before: Gateway, after: Gateway, lost: [Size], targ
   spec routes = after.table.routes
 
   require every row, route in routes { lost.has(row) == after.has_lost(before, route) }
-  require routing.are_targets_of_rows(targets, routes, lost)
+  require expiry.are_targets_of_rows(targets, routes, lost)
 
   claim after.lists_losses(before, targets)
 
