@@ -17,6 +17,7 @@ import ./src/format
 import ./src/frame
 import ./src/grammar { spells_table }
 import ./src/options
+import ./src/order { are_targets_in_order, first_route_to }
 import ./src/problems
 import ./src/route
 import ./src/routing
@@ -264,7 +265,7 @@ pub fn Gateway.advance_to(edit self, time: Int) -> List<Frame> {
     expiry.codes_keep_field(old @slots, @slots, @table, lost, row)
   }
 
-  targets = expiry.targets_of_rows(@table.routes, lost)
+  targets = expiry.targets_of_rows(@table, lost)
   sent = targets.map(id => contents(@slots, id))
   proof losses_are_in_order(old self, self, lost, targets)
   prove sent.map(target => target.id) == targets
@@ -334,19 +335,12 @@ pub spec fn Gateway.reading(self, route: Route) -> Value? {
 
 // These are just the targets in which a row has lost its reading, by the first such row of each.
 pub spec fn Gateway.lists_losses(self, before: Gateway, targets: [FrameId]) -> Bool {
-  (every id: FrameId {
-    targets.has(id) == (@first_loss(before, id) < @table.routes.size)
-  })
-    and every i in 0..targets.size {
-      every j in 0..i {
-        @first_loss(before, targets[j]) < @first_loss(before, targets[i])
-      }
-    }
+  are_targets_in_order(targets, @table.routes, route => @has_lost(before, route))
 }
 
+// The first row with this target that has lost its reading, or the number of rows if none has.
 pub spec fn Gateway.first_loss(self, before: Gateway, id: FrameId) -> Int {
-  @table.routes.find_where(route => route.target.frame == id and @has_lost(before, route))
-    else @table.routes.size
+  first_route_to(id, @table.routes, route => @has_lost(before, route))
 }
 
 pub spec fn Gateway.has_lost(self, before: Gateway, route: Route) -> Bool {

@@ -6,12 +6,12 @@ must not panic
 
 import ./format { bits_decide_value }
 import ./frame { FrameId }
+import ./order { are_targets_in_order, is_rising }
 import ./route { Route }
 import ./routing { Table }
 import ./slots {
   Slots, contents, differ_only_in_contents, holds_code, keeps_field, slot_at, slot_for,
 }
-import ./timers { is_rising }
 
 // Returns those of these rows whose fields hold anything but their codes.
 pub fn rows_with_readings(slots: Slots, table: Table, rows: [Size]) -> List<Size> {
@@ -62,17 +62,23 @@ pub fn put_codes(edit slots: Slots, table: Table, rows: [Size]) {
 // Returns the targets of the routes at these positions, each once, by the first that names it. The
 // rows of a whole table can go stale together, so it doesn't search a list as `Table.targets_of`
 // does.
-pub fn targets_of_rows(routes: [Route], rows: [Size]) -> List<FrameId> {
-  proved require every row in rows { row < routes.size }
-  proved require is_rising(rows)
-  claim are_targets_of_rows(result, routes, rows)
+pub fn targets_of_rows(table: Table, rows: [Size]) -> List<FrameId> {
+  spec routes = table.routes
+
+  proved require is_rising(rows), every row in rows { row < routes.size }
+  claim are_targets_in_order(result, routes, route => is_among(route, routes, rows))
+
+  // No route is at two positions, since it would overlap itself.
+  prove every row, route in routes { is_among(route, routes, rows) == rows.has(row) }
 
   var seen = Set<FrameId>(), targets = List<FrameId>()
   for at, row in rows {
-    invariant every id: FrameId { seen.has(id) == targets.has(id) }
-    invariant are_targets_of_rows(targets, routes, rows[..at])
+    spec passed = routes[..rows.get(at) else routes.size]
 
-    id = routes[row].target.frame
+    invariant every id: FrameId { seen.has(id) == targets.has(id) }
+    invariant are_targets_in_order(targets, passed, route => is_among(route, routes, rows))
+
+    id = table.routes[row].target.frame
     if seen.add(id) { targets.push(id) }
   }
 
@@ -96,18 +102,7 @@ pub spec fn have_gained_codes(before: Slots, after: Slots, routes: [Route], rows
     }
 }
 
-pub spec fn are_targets_of_rows(targets: [FrameId], routes: [Route], rows: [Size]) -> Bool {
-  (every row in rows { row < routes.size and targets.has(routes[row].target.frame) })
-    and (every id in targets {
-      any row in rows { routes[row].target.frame == id }
-    })
-    and every i in 0..targets.size {
-      every j in 0..i {
-        any earlier in rows {
-          routes[earlier].target.frame == targets[j] and every row in rows {
-            if routes[row].target.frame == targets[i] { earlier < row }
-          }
-        }
-      }
-    }
+// Whether the route is at one of these positions.
+pub spec fn is_among(route: Route, routes: [Route], rows: [Size]) -> Bool {
+  any row, other in routes { rows.has(row) and other == route }
 }

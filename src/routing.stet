@@ -7,6 +7,7 @@ import ./grammar {
   has_break_in_comment, lines_of, looks_commented_out, spells_readable_routes, spells_table,
   unreadable_lines,
 }
+import ./order { are_targets_in_order }
 import ./problems { Problem, is_sound, names_faults }
 import ./route { Route }
 import ./rows
@@ -130,36 +131,15 @@ pub spec fn Table.keeps_other_bits(self, source: FrameId, before: Frame, after: 
 // Returns each frame that this one's signals go to, in the order in which the table first names
 // them.
 pub fn Table.targets_of(self, source: FrameId) -> List<FrameId> {
-  claim every id: FrameId {
-    result.has(id) == @routes.any(route => route.joins(source, id))
-  }
-
-  claim every i in 0..result.size {
-    every j in 0..i { result[i] != result[j] }
-  }
-
-  claim is_in_table_order(result, @routes_from(source))
+  claim are_targets_in_order(result, @routes_from(source), _ => true)
 
   var targets = List<FrameId>()
   routes = @routes_from(source)
   for at, route in routes {
-    invariant every done in routes[..at] { targets.has(done.target.frame) }
-    invariant every id in targets { first_route_to(id, routes) < at }
+    invariant are_targets_in_order(targets, routes[..at], _ => true)
 
     targets.push_unique(route.target.frame)
   }
 
   targets
-}
-
-pub spec fn is_in_table_order(targets: [FrameId], routes: [Route]) -> Bool {
-  every i in 0..targets.size {
-    every j in 0..i {
-      first_route_to(targets[j], routes) < first_route_to(targets[i], routes)
-    }
-  }
-}
-
-pub spec fn first_route_to(target: FrameId, routes: [Route]) -> Int {
-  routes.find_where(route => route.target.frame == target) else routes.size
 }

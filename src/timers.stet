@@ -3,6 +3,8 @@
 
 must not panic
 
+import ./order { is_rising }
+
 // The deadline of a timer that isn't running. No time is later.
 pub const no_deadline = u64.max_value()
 
@@ -91,10 +93,4 @@ pub fn Timers.take_passed(edit self, now: u64) -> List<Size> {
 
   rows.sort()
   rows
-}
-
-pub spec fn is_rising(rows: [Size]) -> Bool {
-  every i in 0..rows.size {
-    every j in 0..i { rows[j] < rows[i] }
-  }
 }

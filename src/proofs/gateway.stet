@@ -32,33 +32,19 @@ spec fn Gateway.due(self, route: Route) -> Value {
   if @reading(route) is some(value) { route.translate(value) } else { route.options.na else 0 }
 }
 
+// The targets of the rows that lost a reading are the ones that `advance_to` has to return.
 proof fn losses_are_in_order(before: Gateway, after: Gateway, lost: [Size], targets: [FrameId]) {
   spec routes = after.table.routes
 
   require every row, route in routes { lost.has(row) == after.has_lost(before, route) }
-  require expiry.are_targets_of_rows(targets, routes, lost)
+  require are_targets_in_order(targets, routes, route => expiry.is_among(route, routes, lost))
 
   claim after.lists_losses(before, targets)
 
-  prove every id: FrameId { is_first_to(id, after.first_loss(before, id), routes, lost) } by {
-    first_loss_is_first(before, after, lost, id)
-  }
-}
-
-proof fn first_loss_is_first(before: Gateway, after: Gateway, lost: [Size], id: FrameId) {
-  spec routes = after.table.routes
-
-  require every row, route in routes { lost.has(row) == after.has_lost(before, route) }
-  require every row in lost { row < routes.size }
-
-  claim is_first_to(id, after.first_loss(before, id), routes, lost)
-}
-
-// Of these rows, `first` is the first with this target, or is past the table's end if none has it.
-spec fn is_first_to(id: FrameId, first: Int, routes: [Route], rows: [Size]) -> Bool {
-  0 <= first <= routes.size
-    and (first == routes.size or (rows.has(Size(first)) and routes[first].target.frame == id))
-    and every row in rows {
-      row < routes.size and if routes[row].target.frame == id { first <= row }
-    }
+  order.same_routes_same_order(
+    targets,
+    routes,
+    route => expiry.is_among(route, routes, lost),
+    route => after.has_lost(before, route),
+  )
 }
