@@ -12,7 +12,7 @@ import grants
 import io
 import system
 import ./src/arrivals { deliver, receive }
-import ./src/expiry { put_codes, rows_with_readings }
+import ./src/expiry { put_codes, rows_with_readings, targets_of_rows }
 import ./src/format
 import ./src/frame
 import ./src/grammar { spells_table }
@@ -157,11 +157,8 @@ pub fn Gateway.remember(edit self, frame: Frame) {
 
   slot_for(edit @slots, frame.id).store(frame)
 
-  prove slots.differ_only_in_contents(old @slots, @slots)
-  prove every route in @table.routes {
-    if (old self).has_filled(route) { keeps_field(old @slots, @slots, route.target) }
-  }
-
+  // No filled field has changed, so each still holds its reading or its code.
+  prove slots.has_stored(old @slots, @slots, @table.routes, frame)
   proof kept_fields_tell_truth(old self, @slots)
 }
 
@@ -191,23 +188,10 @@ pub fn Gateway.route(edit self, incoming: Frame) -> List<Frame> {
   }
 
   receive(edit @slots, edit @timers, @table, incoming, @time)
-  spec received = @slots
   outgoing = deliver(edit @slots, @table, incoming)
-  prove every route in @table.routes {
-    if (old self).has_filled(route) and route.source.frame != incoming.id {
-      keeps_field(old @slots, @slots, route.target)
-    }
-  } by {
-    arrivals.routing_keeps_field(old @slots, received, @slots, @table, incoming, route)
-  }
 
-  prove every route in @table.routes {
-    if route.source.frame == incoming.id {
-      route.is_delivered(incoming, slot_at(@slots, route.target.frame).frame)
-    }
-  }
-
-  // This only makes the proof quicker and steadier.
+  // This frame's rows hold their new readings, and every other filled field is as it was.
+  proof rows_are_delivered(@slots, @table, incoming)
   proof kept_fields_tell_truth(old self, @slots)
   outgoing
 }
@@ -237,36 +221,16 @@ pub fn Gateway.advance_to(edit self, time: Int) -> List<Frame> {
   claim @lists_losses(old self, result.map(target => target.id))
 
   if time <= @time { return [] }
-  prove every route in @table.routes {
-    if route.has_code() { slots.holds_code(@slots, route) == (@reading(route) is none) }
-  } by {
-    code_means_missing(self, route)
-  }
-
   @time = time
   stale = @timers.take_passed(u64(time))
   lost = rows_with_readings(@slots, @table, stale)
-  prove every row, route in @table.routes { stale.has(row) == ((old self).deadline(route) < time) }
-  prove every row, route in @table.routes {
-    lost.has(row) == (stale.has(row) and not slots.holds_code(@slots, route))
-  }
-
-  prove every row, route in @table.routes {
-    lost.has(row)
-      == ((old self).reading(route) is not none
-        and route.options.timeout is some(ms)
-        and time - (old self).routed_at(route.source.frame) > ms)
-  }
-
   put_codes(edit @slots, @table, lost)
-  prove every row, route in @table.routes {
-    if not lost.has(row) { keeps_field(old @slots, @slots, route.target) }
-  } by {
-    expiry.codes_keep_field(old @slots, @slots, @table, lost, row)
-  }
-
-  targets = expiry.targets_of_rows(@table, lost)
+  targets = targets_of_rows(@table, lost)
   sent = targets.map(id => contents(@slots, id))
+
+  // The timers and the fields have found just the rows whose readings have outlived their timeouts,
+  // so those rows' targets are the ones that are sent.
+  proof lost_rows_have_timed_out(old self, time, stale, lost)
   proof losses_are_in_order(old self, self, lost, targets)
   prove sent.map(target => target.id) == targets
   sent

@@ -10,7 +10,7 @@ import ./problems { has_sound_options }
 import ./route { Route }
 import ./routing { Table }
 import ./slots {
-  Slot, Slots, Time, are_kept_for, differ_only_in_contents, has_filled, is_filled, keeps_field,
+  Slot, Slots, Time, are_kept_for, differ_only_in_contents, has_filled, has_stored, keeps_field,
   lists_filled, slot_at, slot_for,
 }
 import ./timers { Timers }
@@ -84,6 +84,11 @@ pub fn deliver(edit slots: Slots, table: Table, incoming: Frame) -> List<Frame> 
     table.keeps_other_bits(incoming.id, slot_at(old slots, id).frame, slot_at(slots, id).frame)
   }
 
+  // No two targets overlap, so the fields of other sources' rows are left alone.
+  claim every route in table.routes {
+    if route.source.frame != incoming.id { keeps_field(old slots, slots, route.target) }
+  }
+
   var outgoing = List<Frame>()
   targets = table.targets_of(incoming.id)
   for at, id in targets {
@@ -111,21 +116,6 @@ pub fn deliver(edit slots: Slots, table: Table, incoming: Frame) -> List<Frame> 
 }
 
 // Terms for the claims above
-
-// The incoming frame is stored, apart from its filled bits, and every other frame is as it was.
-pub spec fn has_stored(before: Slots, after: Slots, routes: [Route], incoming: Frame) -> Bool {
-  (every id: FrameId {
-    id == incoming.id or slot_at(after, id).frame == slot_at(before, id).frame
-  })
-    and every position: Int {
-      slot_at(after, incoming.id).frame.bit(position)
-        == if is_filled(before, routes, incoming.id, position) {
-          slot_at(before, incoming.id).frame.bit(position)
-        } else {
-          incoming.bit(position)
-        }
-    }
-}
 
 spec fn are_restarted(
   before: Timers,

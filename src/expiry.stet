@@ -48,6 +48,13 @@ pub fn put_codes(edit slots: Slots, table: Table, rows: [Size]) {
   claim differ_only_in_contents(old slots, slots)
   claim have_gained_codes(old slots, slots, table.routes, rows)
 
+  // No two targets overlap, so the other rows' fields are left alone.
+  claim every row, route in table.routes {
+    if not rows.has(row) { keeps_field(old slots, slots, route.target) }
+  } by {
+    if not rows.has(row) { codes_keep_field(old slots, slots, table, rows, row) }
+  }
+
   for at, row in rows {
     invariant differ_only_in_contents(old slots, slots)
     invariant have_gained_codes(old slots, slots, table.routes, rows[..at])

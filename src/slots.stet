@@ -128,6 +128,28 @@ pub spec fn is_merged(merged: Frame, incoming: Frame, earlier: Frame, kept: [Fie
   }
 }
 
+// The incoming frame is stored, apart from its filled bits, and every other frame is as it was.
+pub spec fn has_stored(before: Slots, after: Slots, routes: [Route], incoming: Frame) -> Bool {
+  // So no filled field changes.
+  claim if result {
+    every route in routes {
+      if has_filled(before, route) { keeps_field(before, after, route.target) }
+    }
+  }
+
+  (every id: FrameId {
+    id == incoming.id or slot_at(after, id).frame == slot_at(before, id).frame
+  })
+    and every position: Int {
+      slot_at(after, incoming.id).frame.bit(position)
+        == if is_filled(before, routes, incoming.id, position) {
+          slot_at(before, incoming.id).frame.bit(position)
+        } else {
+          incoming.bit(position)
+        }
+    }
+}
+
 // Nothing has been routed, and every frame has its codes and is otherwise zeros.
 pub spec fn are_new(slots: Slots, routes: [Route]) -> Bool {
   (every id: FrameId {
