@@ -89,22 +89,10 @@ pub proof fn receivers_and_loggers_agree(bridge: Gateway, row: Size) {
   }
 }
 
-// While a logger is told that a row has a reading, a receiver finds that reading in its field, and
-// within its limits. This too holds of any gateway, whatever it has been given.
-pub proof fn live_readings_are_what_receivers_get(bridge: Gateway, row: Size) {
-  require row < bridge.table.routes.size, bridge.statuses()[row] is :good | :saturated
+// The rest are about limits. Two are about a value, and the other three follow it into a packed
+// frame, into the frames that are sent, and into those that a gateway goes on showing.
 
-  spec route = bridge.table.routes[row]
-  spec received = bridge.latest(route.target.frame).unpack(route.target.field)
-  claim bridge.latest_value(route) is some(value) and received == route.translate(value)
-  claim if route.options.limit is some(range) { range.low <= received <= range.high }
-
-  if bridge.latest_value(route) is some(value) {
-    bits_decide_value(route.target.field.format, received, route.translate(value))
-  }
-}
-
-// A receiver never gets a real reading that's outside its row's limits, in any table.
+// A real reading's value is within its row's limits, in any table.
 pub proof fn readings_stay_within_limits(table: Table, route: Route, value: Value) {
   require table.routes.has(route), not route.is_invalid(value)
   claim if route.options.limit is some(range) { range.low <= route.translate(value) <= range.high }
@@ -116,7 +104,8 @@ pub proof fn readings_stay_within_limits(table: Table, route: Route, value: Valu
   }
 }
 
-// If what a row would send without its limits is within them, it sends just that.
+// If what a row would send without its limits is within them, it sends just that. The others would
+// all hold of limits that moved such a value.
 pub proof fn limits_change_nothing_within_them(route: Route, value: Value) {
   spec unlimited = Route { ..route, options: Options { ..route.options, limit: none } }
 
@@ -132,7 +121,29 @@ pub proof fn limits_change_nothing_within_them(route: Route, value: Value) {
   }
 }
 
-// Each real reading is within its limits in the frames that are sent, as a receiver unpacks them.
+// A real reading is still within its limits once it has been packed and unpacked. This needs no
+// gateway, so it's what covers a host that packs its own frames by `Table.translate`.
+pub proof fn delivery_keeps_limits(table: Table, route: Route, source: Frame, target: Frame) {
+  require table.routes.has(route), route.is_delivered(source, target)
+  claim is_sent_within_limits(route, source, target)
+
+  field = route.target.field
+  bits_decide_value(
+    field.format,
+    target.unpack(field),
+    route.translate(source.unpack(route.source.field)),
+  )
+}
+
+pub spec fn is_sent_within_limits(route: Route, source: Frame, target: Frame) -> Bool {
+  range = route.options.limit else return true
+  route.is_invalid(source.unpack(route.source.field))
+    or range.low <= target.unpack(route.target.field) <= range.high
+}
+
+// Each real reading is within its limits in the frames that `route` returns. This goes by the
+// incoming frame alone. `live_readings_are_what_receivers_get` goes by `latest` and `statuses`, and
+// doesn't say what `route` returns, or that a valid value makes its row good or saturated.
 pub fn sent_frames_keep_limits(edit bridge: Gateway, source: Frame) -> List<Frame> {
   claim every target in result {
     every route in bridge.table.routes {
@@ -147,21 +158,18 @@ pub fn sent_frames_keep_limits(edit bridge: Gateway, source: Frame) -> List<Fram
   bridge.route(source)
 }
 
-pub spec fn is_sent_within_limits(route: Route, source: Frame, target: Frame) -> Bool {
-  range = route.options.limit else return true
-  route.is_invalid(source.unpack(route.source.field))
-    or range.low <= target.unpack(route.target.field) <= range.high
-}
+// While a logger is told that a row has a reading, a receiver finds that reading in its field, and
+// within its limits. This too holds of any gateway, whatever it has been given, so it's what covers
+// the time between one arrival and the next.
+pub proof fn live_readings_are_what_receivers_get(bridge: Gateway, row: Size) {
+  require row < bridge.table.routes.size, bridge.statuses()[row] is :good | :saturated
 
-// `Table.translate` delivers its signals too, so this also covers a host that has no gateway.
-pub proof fn delivery_keeps_limits(table: Table, route: Route, source: Frame, target: Frame) {
-  require table.routes.has(route), route.is_delivered(source, target)
-  claim is_sent_within_limits(route, source, target)
+  spec route = bridge.table.routes[row]
+  spec received = bridge.latest(route.target.frame).unpack(route.target.field)
+  claim bridge.latest_value(route) is some(value) and received == route.translate(value)
+  claim if route.options.limit is some(range) { range.low <= received <= range.high }
 
-  field = route.target.field
-  bits_decide_value(
-    field.format,
-    target.unpack(field),
-    route.translate(source.unpack(route.source.field)),
-  )
+  if bridge.latest_value(route) is some(value) {
+    bits_decide_value(route.target.field.format, received, route.translate(value))
+  }
 }
