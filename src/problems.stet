@@ -43,7 +43,7 @@ Problem is Shown {
   }
 }
 
-// These three call none of the code's helpers, so that a slip in one can't change the rule as well.
+// These two call none of the code's helpers, so that a slip in one can't change the rule as well.
 pub spec fn overlap(a: Place, b: Place) -> Bool {
   a.frame == b.frame and (a.field.covers(b.field.start) or b.field.covers(a.field.start))
 }
@@ -52,6 +52,8 @@ pub spec fn lies_inside(place: Place) -> Bool {
   place.field.start + place.field.format.width <= 8 * place.frame.bus.payload_size
 }
 
+// This is written apart from `Options.keeps_rule`, but both call `lowest` and `highest`. A slip in
+// those, or in `holds`, is caught by their own claims, which give their exact results.
 pub spec fn breaks_rule(route: Route, option: OptionName) -> Bool {
   (options, source, target) = (route.options, route.source.field.format, route.target.field.format)
   match option {

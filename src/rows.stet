@@ -81,24 +81,24 @@ pub fn parse(text: Str) -> (List<Route>, List<Malformed>) {
     spec done = range_list(0, index).filter(at => may_have_row(lines[at]))
     spec read = done.filter(at => is_readable(lines[at]))
 
+    // There's a route for each readable row so far, in order.
     invariant routes.size == read.size and every k, at in read {
       routes[k].line == at + 1 and spells_line(lines[at], routes[k])
     }
 
+    // There's a mistake for each of the other rows.
     invariant mistakes.map(mistake => Int(mistake.line))
       == done.filter(at => not is_readable(lines[at])).map(at => at + 1)
 
-    invariant routes.size + mistakes.size == done.size
-    invariant if mistakes.is_empty() {
-      every k, at in done {
-        routes[k].line == at + 1 and spells_line(lines[at], routes[k])
-      }
-    }
+    // So with no mistakes, every row so far has its route.
+    invariant if mistakes.is_empty() { read == done }
 
+    // If the whole text spells some routes, they're the ones that are being read.
     invariant every wanted: List<Route> {
       if spells_routes(lines, wanted) { mistakes.is_empty() and routes.is_prefix_of(wanted) }
     }
 
+    // If this line has a row, it spells the next of those routes.
     prove line == lines[index]
     proof next_row(lines, index)
     prove every wanted: List<Route> {
