@@ -4,9 +4,8 @@ part proofs/slots
 
 must not panic
 
-import ./format { Value, bits_decide_value }
+import ./format { Value }
 import ./frame { Field, Frame, FrameId }
-import ./problems { has_sound_options }
 import ./route { Place, Route }
 import ./routing { Table }
 

@@ -3,7 +3,7 @@
 part of expiry
 
 // Giving some rows their codes leaves the other rows' fields alone, since no two targets overlap.
-pub proof fn codes_keep_field(before: Slots, after: Slots, table: Table, rows: [Size], row: Size) {
+proof fn codes_keep_field(before: Slots, after: Slots, table: Table, rows: [Size], row: Size) {
   require have_gained_codes(before, after, table.routes, rows),
     row < table.routes.size,
     not rows.has(row)
