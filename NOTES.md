@@ -18,8 +18,7 @@ Routing:
 - A target is returned every time that one of its sources arrives, even if it hasn't changed. The owner decided that it isn't held back for sources that haven't arrived, since one silent sender would then block the others' signals.
 - A frame that no row reads returns nothing, and isn't an error.
 - A frame that the gateway packs is never routed onward. Nothing is lost by that, since no target field can also be a source.
-- A source frame that's also a target keeps its source bits, even when they're stale.
-- A time that's earlier than the gateway's, even a negative one, changes nothing.
+- A negative time is earlier than any gateway's, so it changes nothing.
 - Giving the time returns no frame for a signal that's still waiting, or that goes stale while it's invalid, since no real reading is lost. A host that wants to send the codes at the start can get them from `latest`.
 
 Routes built in code:

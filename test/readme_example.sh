@@ -1,19 +1,20 @@
 #!/bin/sh
-# Builds README.md's example in a new program that adds the package as README.md says, and checks
-# what it prints for a sound table, a missing one and an empty one.
+# Runs README.md's example just as it's shown, with the commands, table and program from that page.
+# It checks what the program prints for that table, a missing one and an empty one.
 set -eu
 
-package=$PWD
+GATEWAY=$PWD
 scratch=$(mktemp -d)
 trap 'rm -rf "$scratch"' EXIT
 cd "$scratch"
 
-stet new host tool empty >/dev/null
-cd host
-echo '  may read routes.txt' >>package.stet
-stet add "$package" bench/gateway >/dev/null
-echo '  may use files.read' >>package.stet
-sed -n '/^    import grants$/,/^    }$/s/^    //p' "$package/README.md" >src/main.stet
+# Prints README.md's fenced block of this kind.
+block() {
+  sed -n '/^```'"$1"'$/,/^```$/p' "$GATEWAY/README.md" | sed '1d;$d'
+}
+
+eval "$(block sh)" >/dev/null
+block stet >src/main.stet
 stet build src/main.stet --dev -o example
 
 expect_run() {
@@ -31,5 +32,5 @@ expect_run 1 'routes.txt: no such file or folder'
 expect_run 1 'routes.txt: the routing table is refused:
   the file is empty'
 
-cp "$package/demo/routes.txt" routes.txt
-expect_run 0 'drive:0x200 0000000000000000ee0200000000000000000000000000000000000000000000'
+block text >routes.txt
+expect_run 0 "$(block output)"
